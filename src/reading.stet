@@ -1,0 +1,147 @@
+// Reads a frame from its description, which README.md explains.
+import vectors { vec2 }
+import ./frame { Amount, Coordinate, Frame, Joint, Member, Stiffness, Support }
+
+// `line` is none for a mistake in the description as a whole.
+pub data Mistake { line: Int?, message: Text }
+
+pub fn Mistake.describe(self) -> Text {
+  if @line is some(line) { "line {line}: {@message}" } else { @message }
+}
+
+// A member has to be at least this share of the frame's size, or rounding would swamp the others.
+const shortest_member = 1e-6
+
+type Reader {
+  frame: Frame = Frame { title: "Loaded until it drops", unit: "N", joints: [], members: [] },
+  joint_by_name: Map<Text, Size> = Map(),
+  line: Int = 0,
+}
+
+pub fn read_frame(text: Str) -> Frame {
+  var reader = Reader {}
+  for index, line in text.trim_prefix("\u{feff}").lines() {
+    reader.line = index + 1
+    reader.read_line(line)
+  }
+
+  var result = take reader.frame
+  check_whole(result)
+  total = result.joints.sum(joint => joint.share)
+  for edit joint in result.joints { joint.share /= total }
+  result
+}
+
+fn Reader.read_line(edit self, line: Str) {
+  // A title may have a # in it, as in "Bridge #2".
+  if line.words().first() == "title" {
+    @frame.title = line.trim().trim_prefix("title").trim()
+    return
+  }
+
+  words = line.cut('#').0.words().list()
+  match words {
+    [] => {}
+    ["unit", unit] => @frame.unit = unit
+    ["joint", name, x, y] => @add_joint(name, x, y)
+    ["support", name, kind] => @add_support(name, kind)
+    ["member", from, to, pull, push] => @add_member(from, to, pull, push, "1")
+    ["member", from, to, pull, push, stiffness] => @add_member(from, to, pull, push, stiffness)
+    ["load", name] => @add_load(name, "1")
+    ["load", name, share] => @add_load(name, share)
+    else => fail @mistake("expected {form_of(words[0])}")
+  }
+}
+
+table form_of(keyword: Str) -> Str {
+  "unit"    => "unit NAME"
+  "joint"   => "joint NAME X Y"
+  "support" => "support JOINT KIND"
+  "member"  => "member JOINT JOINT PULL PUSH [STIFFNESS]"
+  "load"    => "load JOINT [SHARE]"
+  else      => "title, unit, joint, support, member or load"
+}
+
+fn Reader.add_joint(edit self, name: Str, x: Str, y: Str) {
+  if @joint_by_name.has(name) { fail @mistake("there's already a joint {name}") }
+  at = vec2(@coordinate(x), @coordinate(y))
+  @joint_by_name[name] = @frame.joints.size
+  @frame.joints.push(Joint { name, at })
+}
+
+fn Reader.add_support(edit self, name: Str, kind: Str) {
+  index = @joint(name)
+  support = Support.from_name(kind) else :free
+  if support is :free {
+    fail @mistake("a support is a pin, a roller or a slider, not {kind}")
+  }
+
+  if @frame.joints[index].support is not :free { fail @mistake("{name} already has a support") }
+  @frame.joints[index].support = support
+}
+
+fn Reader.add_member(edit self, from: Str, to: Str, pull: Str, push: Str, stiffness: Str) {
+  member = Member {
+    from: @joint(from),
+    to: @joint(to),
+    pull: @amount("strength", pull),
+    push: @amount("strength", push),
+    stiffness: @stiffness(stiffness),
+  }
+
+  @frame.members.push(member)
+}
+
+fn Reader.add_load(edit self, name: Str, share: Str) {
+  index = @joint(name)
+  if @frame.joints[index].share > 0.0 { fail @mistake("{name} already has a load") }
+  @frame.joints[index].share = @amount("share", share)
+}
+
+fn Reader.joint(self, name: Str) -> Size {
+  @joint_by_name.get(name) else fail @mistake("there's no joint {name} above this line")
+}
+
+fn Reader.number(self, word: Str) -> F64 {
+  word.to_float() else fail @mistake("{word} isn't a number")
+}
+
+fn Reader.coordinate(self, word: Str) -> F64 {
+  Coordinate.of(@number(word)) else fail @mistake("a position is from -1e9 to 1e9, not {word}")
+}
+
+fn Reader.amount(self, what: Str, word: Str) -> Amount {
+  Amount.of(@number(word)) else fail @mistake("a {what} is from 1e-9 to 1e9, not {word}")
+}
+
+fn Reader.stiffness(self, word: Str) -> Stiffness {
+  Stiffness.of(@number(word)) else fail @mistake("a stiffness is from 0.001 to 1000, not {word}")
+}
+
+fn Reader.mistake(self, message: Str) -> Mistake { Mistake { line: @line, message } }
+
+fn refuse(message: Str) { fail Mistake { line: none, message } }
+
+fn check_whole(whole: Frame) {
+  if whole.members.is_empty() { refuse("the frame has no members") }
+  if whole.joints.all(joint => joint.support is :free) { refuse("the frame has no supports") }
+  if whole.joints.all(joint => joint.share == 0.0) { refuse("the frame has no load") }
+
+  shortest = whole.extent().max_abs_component() * shortest_member
+  var is_used = List.filled(whole.joints.size, false)
+  for member in whole.members {
+    if whole.span(member).length() <= shortest {
+      refuse("member {whole.name_of(member)} has both ends at the same place")
+    }
+
+    is_used[member.from] = true
+    is_used[member.to] = true
+  }
+
+  for index, joint in whole.joints {
+    if not is_used[index] { refuse("joint {joint.name} has no members") }
+    if joint.share > 0.0 and joint.support.holds_y {
+      refuse("the load on {joint.name} rests on its support, so it wouldn't test the frame")
+    }
+  }
+}

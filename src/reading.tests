@@ -1,0 +1,78 @@
+const triangle = """
+  title Bridge #2
+  unit lb  # pounds
+  joint A 0 0
+  joint B 8 0
+  joint C 4 3
+
+  support A pin
+  support B roller
+  member A B 100 40
+  member A C 90 30 2
+  member C B 80 20
+  load C
+  """
+
+fn mistake_in(text: Str) -> Text {
+  _ = read_frame(text) catch e { return e.describe() }
+  "no mistake"
+}
+
+test "reads every kind of line" {
+  expect read_frame(triangle) == Frame {
+    title: "Bridge #2",
+    unit: "lb",
+    joints: [
+      Joint { name: "A", at: vec2(0.0, 0.0), support: :pin },
+      Joint { name: "B", at: vec2(8.0, 0.0), support: :roller },
+      Joint { name: "C", at: vec2(4.0, 3.0), share: 1.0 },
+    ],
+    members: [
+      Member { from: 0, to: 1, pull: 100.0, push: 40.0 },
+      Member { from: 0, to: 2, pull: 90.0, push: 30.0, stiffness: 2.0 },
+      Member { from: 2, to: 1, pull: 80.0, push: 20.0 },
+    ],
+  }
+}
+
+test "reads a file from Notepad" {
+  expect read_frame("\u{feff}" + triangle.replace("\n", "\r\n")) == read_frame(triangle)
+}
+
+test "the load is split by its shares" {
+  result = read_frame("{triangle}\njoint D 9 9\nmember C D 1 1\nload D 3")
+  expect result.joints.map(joint => joint.share) == [0.0, 0.0, 0.25, 0.75]
+}
+
+test "a mistake in a line is named with its number" {
+  (line, message) = each(
+    ("beam A B", "expected title, unit, joint, support, member or load"),
+    ("member A B 5", "expected member JOINT JOINT PULL PUSH [STIFFNESS]"),
+    ("joint A 1 1", "there's already a joint A"),
+    ("joint D 1 up", "up isn't a number"),
+    ("joint D 1e10 0", "a position is from -1e9 to 1e9, not 1e10"),
+    ("support C free", "a support is a pin, a roller or a slider, not free"),
+    ("support C glue", "a support is a pin, a roller or a slider, not glue"),
+    ("support A roller", "A already has a support"),
+    ("member A Z 1 1", "there's no joint Z above this line"),
+    ("member A B 0 1", "a strength is from 1e-9 to 1e9, not 0"),
+    ("member A B 1 -1", "a strength is from 1e-9 to 1e9, not -1"),
+    ("member A B 1 1 0", "a stiffness is from 0.001 to 1000, not 0"),
+    ("load C", "C already has a load"),
+    ("load A -2", "a share is from 1e-9 to 1e9, not -2"),
+  )
+
+  expect mistake_in("{triangle}\n{line}") == "line 13: {message}"
+}
+
+test "a frame that can't be tested is refused" {
+  expect mistake_in("") == "the frame has no members"
+  expect mistake_in(triangle.replace("support", "#")) == "the frame has no supports"
+  expect mistake_in(triangle.replace("load", "#")) == "the frame has no load"
+  expect mistake_in("{triangle}\njoint D 1 1") == "joint D has no members"
+  expect mistake_in("{triangle}\nmember A A 1 1") == "member A-A has both ends at the same place"
+  expect mistake_in("{triangle}\njoint D 1e-7 0\nmember A D 1 1")
+    == "member A-D has both ends at the same place"
+  expect mistake_in("{triangle}\nload B")
+    == "the load on B rests on its support, so it wouldn't test the frame"
+}

@@ -1,0 +1,43 @@
+// With so few values, rows often depend on each other.
+type Small = Int where -2 <= it <= 2
+
+fn factor_of(rows: [List<F64>], columns: Size) -> Factor {
+  var result = Factor(columns)
+  for row in rows {
+    entries = List.filled_by(columns, column => Entry { column, value: row[column] })
+    result.add_row(entries.filter(entry => entry.value != 0.0), 1.0)
+  }
+
+  result
+}
+
+fn halves(row: [Small]) -> List<F64> { row.map(value => F64(value) / 2.0) }
+
+// BᵀB x.
+fn apply(rows: [List<F64>], x: [F64]) -> List<F64> {
+  List.filled_by(x.size, column => rows.sum(row => row[column] * dot(row, x)))
+}
+
+test "solves every system that has an answer" (drawn: List<[Small; 5]>, answer: [Small; 5]) {
+  rows = drawn.map(row => halves(row))
+  target = apply(rows, halves(answer))
+  reached = apply(rows, factor_of(rows, 5).solve(target))
+  for i in 0..5 { expect reached[i].is_near(target[i], 1e-9) }
+}
+
+test "the null space is at right angles to every row, and to itself" (drawn: List<[Small; 5]>) {
+  rows = drawn.map(row => halves(row))
+  basis = factor_of(rows, 5).null_space()
+  expect basis.size >= 5 - rows.size
+  for i, vector in basis {
+    for row in rows { expect dot(row, vector).abs() < 1e-9 }
+    for j, other in basis {
+      expect dot(vector, other).is_near(if i == j { 1.0 } else { 0.0 }, 1e-9)
+    }
+  }
+}
+
+test "rounding doesn't hide that a row depends on the others" {
+  expect factor_of([[0.1, 0.2, 0.3], [0.4, 0.5, 0.6], [0.7, 0.8, 0.9]], 3).null_space().size == 1
+  expect factor_of([[0.1, 0.2, 0.3], [0.4, 0.5, 0.6], [0.7, 0.8, 0.900001]], 3).null_space() == []
+}

@@ -1,0 +1,41 @@
+// Frames that several modules' tests use.
+import ./frame { Frame }
+import ./reading
+
+// Reads a description that has "; " between its lines.
+pub fn frame_of(description: Str) -> Frame {
+  reading.read_frame(description.replace("; ", "\n")) catch e { panic("{e.describe()}") }
+}
+
+// Under a load of 6, the tie pulls with 4 and each rafter pushes with 5.
+pub fn roof() -> Frame {
+  frame_of("""
+    joint A 0 0; joint B 8 0; joint C 4 3; support A pin; support B roller; load C
+    member A B 100 40; member A C 90 30; member C B 80 20
+    """)
+}
+
+// A weight that hangs from three sticks, with these strengths in pulling. The middle one is 4 long
+// and the others are 5, so under a load of 253 the middle one takes 125, and the others 80 each.
+pub fn fan(left: F64, middle: F64, right: F64) -> Frame {
+  frame_of("""
+    joint L -3 4; joint M 0 4; joint R 3 4; joint W 0 0; load W
+    support L pin; support M pin; support R pin
+    member L W {left} 1; member M W {middle} 1; member R W {right} 1
+    """)
+}
+
+// A bridge of square panels with both diagonals, loaded in the middle.
+pub fn braced_bridge(panels: Int) -> Frame {
+  var text = ""
+  for i in 0..=panels {
+    text += "joint b{i} {i} 0; joint t{i} {i} 1; member b{i} t{i} 90 60; "
+  }
+
+  for i in 0..panels {
+    text += "member b{i} b{i + 1} 300 200; member t{i} t{i + 1} 300 200; "
+    text += "member b{i} t{i + 1} 60 30; member t{i} b{i + 1} 60 30; "
+  }
+
+  frame_of("{text}support b0 pin; support b{panels} roller; load b{panels / 2}")
+}

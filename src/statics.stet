@@ -1,0 +1,133 @@
+// Works out the force in each member under a load of 1. Forces grow in step with the load.
+//
+// Each member is a spring, so where balance alone doesn't settle the forces, the stiffer and
+// shorter members take more. The frame is taken to keep its shape, as stiff sticks nearly do.
+import vectors { vec2 }
+import ./balance
+import ./factor { Entry, Factor }
+import ./frame { Frame, Member, Point }
+
+// `forces` is positive for a pull. `sag` is how far each joint moves, on a scale of its own.
+pub data Solution { forces: List<F64>, sag: List<Point> }
+
+// The frame is rigid, but so nearly limp that rounding kept its forces from balancing.
+pub data TooLimp {}
+
+// A joint's columns in the equations. It has none for a direction that its support holds.
+data Columns { x: Size?, y: Size? }
+
+// Each round after the first solves for what rounding has left unbalanced.
+const rounds = 3
+
+// If the load does less work than this along a free motion, that's rounding.
+const least_work = 1e-9
+
+// Returns none if the frame can move freely.
+pub fn solve(frame: Frame, is_broken: [Bool]) -> Solution? {
+  require is_broken.size == frame.members.size
+
+  claim if succeeds and result is some(solution) {
+    solution.forces.size == frame.members.size
+      and balance.is_balanced(frame, solution.forces)
+      and every i in 0..is_broken.size {
+        if is_broken[i] { solution.forces[i] == 0.0 }
+      }
+  }
+
+  equations = Equations(frame, is_broken)
+  (found, moves) = equations.solve()
+  forces = List.filled_by(is_broken.size, i => if is_broken[i] { 0.0 } else { found[i] })
+  free_motions = equations.factor.null_space()
+  if not balance.is_balanced(frame, forces) {
+    is_driven = free_motions.any(motion => factor.dot(motion, equations.loads).abs() > least_work)
+    if not is_driven { fail TooLimp {} }
+    return none
+  }
+
+  // The solver's answer includes an arbitrary amount of each free motion.
+  var sag = moves
+  factor.remove_parts_along(edit sag, free_motions)
+  Solution { forces, sag: equations.by_joint(sag) }
+}
+
+// A member's stretch is the sum of `entries` times the joints' moves, and its force is `rate` times
+// that.
+data Spring { member: Size, entries: List<Entry>, rate: F64 }
+
+type Equations {
+  columns: List<Columns>,
+  loads: List<F64>,
+  springs: List<Spring>,
+  member_count: Size,
+  factor: Factor,
+}
+
+fn Equations.new(frame: Frame, is_broken: [Bool]) -> Equations {
+  var columns = List.filled(frame.joints.size, Columns { x: none, y: none }), loads = List<F64>()
+  for index in joints_lengthwise(frame) {
+    joint = frame.joints[index]
+    if not joint.support.holds_x {
+      columns[index].x = loads.size
+      loads.push(0.0)
+    }
+
+    if not joint.support.holds_y {
+      columns[index].y = loads.size
+      loads.push(-joint.share)
+    }
+  }
+
+  var springs = List<Spring>()
+  for index, member in frame.members {
+    if is_broken[index] { continue }
+    span = frame.span(member)
+    along = span / span.length()
+    entries = columns[member.from].entries(-along) + columns[member.to].entries(along)
+    springs.push(Spring { member: index, entries, rate: member.stiffness / span.length() })
+  }
+
+  springs.sort_by(spring => spring.entries.map(entry => entry.column).min() else 0)
+  var rows = Factor(loads.size)
+  for spring in springs { rows.add_row(spring.entries, spring.rate.sqrt()) }
+  Equations { columns, loads, springs, member_count: frame.members.size, factor: rows }
+}
+
+// Numbering the joints along the frame keeps each member's columns close together, so a long bridge
+// takes time in proportion to its length.
+fn joints_lengthwise(frame: Frame) -> List<Size> {
+  axis = frame.extent().dominant_axis()
+  indexes: List<Size> = List.filled_by(frame.joints.size, i => i)
+  indexes.sorted_by(i => frame.joints[i].at.component(axis))
+}
+
+fn Columns.entries(self, direction: Point) -> List<Entry> {
+  var entries = List<Entry>()
+  if @x is some(column) { entries.push(Entry { column, value: direction.x }) }
+  if @y is some(column) { entries.push(Entry { column, value: direction.y }) }
+  entries
+}
+
+// Returns each member's force, and the move in each column.
+fn Equations.solve(self) -> (List<F64>, List<F64>) {
+  var forces = List.filled(@member_count, 0.0), moves = List.filled(@loads.size, 0.0)
+  var unbalanced = copy @loads
+  for _ in 0..rounds {
+    step = @factor.solve(unbalanced)
+    for column, move in step { moves[column] += move }
+    for spring in @springs {
+      force = spring.rate * spring.entries.sum(entry => entry.value * step[entry.column])
+      forces[spring.member] += force
+      for entry in spring.entries { unbalanced[entry.column] -= entry.value * force }
+    }
+  }
+
+  (forces, moves)
+}
+
+fn Equations.by_joint(self, moves: [F64]) -> List<Point> {
+  @columns.map(columns => vec2(move_in(moves, columns.x), move_in(moves, columns.y)))
+}
+
+fn move_in(moves: [F64], column: Size?) -> F64 {
+  if column is some(at) { moves[at] } else { 0.0 }
+}

@@ -6,6 +6,7 @@ import vectors { vec2 }
 import ./balance
 import ./factor { Entry, Factor }
 import ./frame { Frame, Member, Point }
+import ./stability
 
 // `forces` is positive for a pull. `sag` is how far each joint moves, on a scale of its own.
 pub data Solution { forces: List<F64>, sag: List<Point> }
@@ -43,6 +44,9 @@ pub fn solve(frame: Frame, is_broken: [Bool]) -> Solution? {
     if not is_driven { fail TooLimp {} }
     return none
   }
+
+  motions = free_motions.map(motion => equations.by_joint(motion))
+  if not stability.stays_put(frame, forces, motions) { return none }
 
   // The solver's answer includes an arbitrary amount of each free motion.
   var sag = moves

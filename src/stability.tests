@@ -1,0 +1,44 @@
+import ./samples { frame_of }
+import ./statics
+
+// The forces can balance in every frame here, though each has a free motion.
+fn stands(description: Str) -> Bool {
+  whole = frame_of(description)
+  statics.solve(whole, List.filled(whole.members.size, false)) is not none
+}
+
+test "a pendulum stays, and a pole topples" {
+  expect stands("joint A 0 0; joint B 0 -1; support A pin; member A B 1 1; load B")
+  expect not stands("joint A 0 0; joint B 0 1; support A pin; member A B 1 1; load B")
+}
+
+test "a swing stays, and a table with no brace folds" {
+  base = "joint A 0 0; joint B 2 0; support A pin; support B pin"
+  rest = "member A C 1 1; member C D 1 1; member D B 1 1; load C; load D"
+  expect stands("{base}; joint C 0 -1; joint D 2 -1; {rest}")
+  expect not stands("{base}; joint C 0 1; joint D 2 1; {rest}")
+}
+
+test "a pair of scales stays only if its pivot is above its weights" {
+  (height, stays) = each((-0.1, true), (0.0, false), (0.1, false))
+  expect stays == stands("""
+    joint P 0 0; joint L -1 {height}; joint R 1 {height}; joint K 0 -1; support P pin; load L; load R
+    member P L 1 1; member P R 1 1; member P K 1 1; member K L 1 1; member K R 1 1
+    """)
+}
+
+test "one part that topples is enough, however well another hangs" {
+  expect not stands("""
+    joint A 0 0; joint B 0 -1; joint C 0 1; support A pin; load B 1000; load C
+    member A B 1 1; member A C 1 1
+    """)
+}
+
+test "loose sticks and rollers don't bring a roof down" {
+  roof =
+    "joint A 0 0; joint B 8 0; joint C 3 3; member A B 1 1; member A C 1 1; member C B 1 1; load C"
+  loose = "joint D 5 7; joint E 9 9; member C D 1 1; member D E 1 1"
+  expect stands("{roof}; support A pin; support B roller; {loose}")
+  expect stands("{roof}; support A roller; support B roller")
+  expect stands("{roof}; support A roller; support B roller; {loose}")
+}

@@ -116,7 +116,7 @@ fn Equations.solve(self) -> (List<F64>, List<F64>) {
   var forces = List.filled(@member_count, 0.0), moves = List.filled(@loads.size, 0.0)
   var unbalanced = copy @loads
   for _ in 0..rounds {
-    step = @factor.solve(unbalanced)
+    step = @factor.solve(copy unbalanced)
     for column, move in step { moves[column] += move }
     for spring in @springs {
       force = spring.rate * spring.entries.sum(entry => entry.value * step[entry.column])

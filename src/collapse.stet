@@ -1,0 +1,125 @@
+// Raises the load and breaks members, one at a time, until the frame can move freely.
+import ./balance
+import ./frame { Frame, Member, Point }
+import ./statics
+
+// One member's failure. `forces` and `sag` are for a load of 1, just before it broke.
+pub data Break { member: Size, load: F64, forces: List<F64>, sag: List<Point> }
+
+// Strains that are within this factor are tied, so that rounding can't choose between the two
+// halves of a symmetric bridge.
+const tie = 1.000000001
+
+// A force as a share of the member's strength in that direction.
+pub fn strain(member: Member, force: F64) -> F64 {
+  claim identical(result, overload(member, force))
+
+  force.abs() / if force < 0.0 { member.push } else { member.pull }
+}
+
+// Returns the breaks in order. The frame falls after the last, or at once if there are none.
+pub fn load_until_it_drops(frame: Frame) -> List<Break> {
+  claim if succeeds {
+    every step in result { balance.is_balanced(frame, step.forces) }
+  }
+
+  claim if succeeds {
+    every step in result { is_first_of_worst(frame, step.forces, step.member) }
+  }
+
+  claim if succeeds { broken_stay_broken(result) }
+  claim if succeeds {
+    every i in 1..result.size { result[i - 1].load <= result[i].load }
+  }
+
+  claim if succeeds {
+    every i in 0..result.size { is_load_right(frame, result, i) }
+  }
+
+  var breaks = List<Break>(), is_broken = List.filled(frame.members.size, false), load = 0.0
+  loop {
+    invariant is_broken.size == frame.members.size
+    invariant every step in breaks { step.member < is_broken.size and is_broken[step.member] }
+    invariant every step in breaks { balance.is_balanced(frame, step.forces) }
+    invariant every step in breaks { is_first_of_worst(frame, step.forces, step.member) }
+    invariant broken_stay_broken(breaks)
+    invariant load >= 0.0 and if breaks.size > 0 { identical(load, breaks[breaks.size - 1].load) }
+    invariant every i in 1..breaks.size { breaks[i - 1].load <= breaks[i].load }
+    invariant breaks.size > 0 or identical(load, 0.0)
+    invariant every i in 0..breaks.size { is_load_right(frame, breaks, i) }
+
+    solution = statics.solve(frame, is_broken) else return breaks
+    member = most_strained(frame, solution.forces)
+
+    // If the member is already past its strength, it breaks at the load that's hanging there.
+    limit = 1.0 / strain(frame.members[member], solution.forces[member])
+    if limit > load { load = limit }
+    is_broken[member] = true
+    breaks.push(Break { member, load, forces: solution.forces, sag: solution.sag })
+  }
+}
+
+fn most_strained(frame: Frame, forces: [F64]) -> Size {
+  require forces.size == frame.members.size, forces.size > 0
+
+  claim is_first_of_worst(frame, forces, result)
+  claim forces[result] != 0.0
+
+  strains = List.filled_by(forces.size, i => strain(frame.members[i], forces[i]))
+  var worst = 0
+  for index, value in strains {
+    invariant 0 <= worst < strains.size
+    invariant every i in 0..index { not (strains[i] > strains[worst]) }
+
+    if value > strains[worst] { worst = index }
+  }
+
+  if not (strains[worst] > 0.0) { panic("a load that balances puts a force in some member") }
+  chosen = strains.find_where(value => not (strains[worst] > value * tie))
+    else panic("the worst member is tied with itself")
+  prove every earlier in 0..chosen { is_worse(frame, forces, worst, earlier) }
+  chosen
+}
+
+spec fn overload(member: Member, force: F64) -> F64 {
+  if force < 0.0 { force.abs() / member.push } else { force.abs() / member.pull }
+}
+
+// Whether member `a` is more overloaded than member `b`, by more than one part in a billion.
+spec fn is_worse(frame: Frame, forces: [F64], a: Int, b: Int) -> Bool {
+  0 <= a < forces.size
+    and 0 <= b < forces.size
+    and forces.size == frame.members.size
+    and overload(frame.members[a], forces[a]) > overload(frame.members[b], forces[b]) * 1.000000001
+}
+
+// No member is worse than the chosen one, and that's true of none that's listed before it.
+spec fn is_first_of_worst(frame: Frame, forces: [F64], chosen: Int) -> Bool {
+  0 <= chosen < forces.size
+    and forces.size == frame.members.size
+    and (every other in 0..forces.size { not is_worse(frame, forces, other, chosen) })
+    and every earlier in 0..chosen {
+      any other in 0..forces.size { is_worse(frame, forces, other, earlier) }
+    }
+}
+
+// No member breaks twice, and none has a force after it has broken.
+spec fn broken_stay_broken(breaks: [Break]) -> Bool {
+  every later in 0..breaks.size {
+    every earlier in 0..later {
+      breaks[earlier].member != breaks[later].member
+        and breaks[earlier].member < breaks[later].forces.size
+        and breaks[later].forces[breaks[earlier].member] == 0.0
+    }
+  }
+}
+
+// A member breaks at the load that brings it to its strength, unless the load is already higher.
+spec fn is_load_right(frame: Frame, breaks: [Break], at: Int) -> Bool {
+  step = breaks.get(at) else return false
+  member = frame.members.get(step.member) else return false
+  force = step.forces.get(step.member) else return false
+  before = if at == 0 { 0.0 } else { breaks[at - 1].load }
+  at_strength = 1.0 / overload(member, force)
+  identical(step.load, if at_strength > before { at_strength } else { before })
+}

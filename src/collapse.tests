@@ -1,3 +1,4 @@
+import ./model
 import ./samples { frame_of }
 
 fn story(frame: Frame) -> Text {
@@ -37,4 +38,41 @@ test "a near tie isn't a tie" {
 
 test "a frame that can move from the start breaks nothing" {
   expect story(frame_of("joint A 0 0; joint B 1 0; support A pin; member A B 1 1; load B")) == ""
+}
+
+// Follows the program's breaks in the model, and returns how many there were.
+fn check_against_model(frame: Frame) -> Size {
+  var broken = List<Size>(), load = 0.0
+  for step in load_until_it_drops(frame) {
+    forces = model.solve(frame, broken).forces else panic("it stood when nothing balances the load")
+    for m, force in forces { expect step.forces[m].is_near(force, 1e-8) }
+
+    usage = model.usage(frame, forces, step.load)
+    worst = usage.max() else panic("a frame has members")
+    expect usage.find_where(used => used > worst * (1.0 - 1e-8)) == step.member
+
+    // Nothing breaks below its strength, and the load never rises past one.
+    expect usage[step.member] > 1.0 - 1e-8
+    expect step.load == load or (step.load > load and worst < 1.0 + 1e-8)
+    broken.push(step.member)
+    load = step.load
+  }
+
+  expect not model.solve(frame, broken).is_rigid
+  broken.size
+}
+
+test "agrees with a plain model" (seed: u64) { _ = check_against_model(samples.random_frame(seed)) }
+
+test "agrees with the model on frames that take many breaks to fall" {
+  counts = List.filled_by(300, seed => check_against_model(samples.random_frame(u64(seed))))
+  expect counts.count(count => count >= 3) > 60
+  expect check_against_model(samples.braced_bridge(6)) >= 2
+}
+
+test "neither the units nor where the frame is drawn changes the story" (seed: u64) {
+  original = samples.random_frame(seed)
+  var moved = copy original
+  for edit joint in moved.joints { joint.at = joint.at * 0.0254 + 17.3 }
+  expect story(moved) == story(original)
 }

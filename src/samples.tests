@@ -1,4 +1,5 @@
 // Frames that several modules' tests use.
+import random
 import ./frame { Frame }
 import ./reading
 
@@ -38,4 +39,33 @@ pub fn braced_bridge(panels: Int) -> Frame {
   }
 
   frame_of("{text}support b0 pin; support b{panels} roller; load b{panels / 2}")
+}
+
+// A frame on a small grid, with so few kinds of stick that ties and straight lines are common.
+pub fn random_frame(seed: u64) -> Frame {
+  var rng = random.new(seed), text = ""
+  columns = rng.between(2, 4)
+  count = columns * rng.between(2, 3)
+  for j in 0..count {
+    text += "joint {j} {3 * (j % columns)} {-2 * (j / columns)}; "
+  }
+
+  for a in 0..count {
+    for b in a + 1..count {
+      is_near = (a % columns - b % columns).abs() <= 1 and b / columns - a / columns <= 1
+      if b == a + 1 or (is_near and rng.chance(0.85)) {
+        text += "member {a} {b} {30 * rng.between(1, 3)} {20 * rng.between(1, 2)} {rng.between(1, 2)}; "
+      }
+    }
+  }
+
+  var joints = List.filled_by(count, j => j)
+  rng.shuffle(edit joints)
+  kinds = ["pin", "pin", "roller", "slider"]
+  for j in joints[2..min(count, rng.between(4, 5))] {
+    text += "support {j} {kinds[rng.below(4)]}; "
+  }
+
+  for j in joints[..rng.between(1, 2)] { text += "load {j} {rng.between(1, 2)}; " }
+  frame_of(text)
 }

@@ -1,8 +1,10 @@
-// The command: reads a frame's description, and says what's in it.
+// The command: reads a frame's description, and prints the list of its failures.
 import cli
 import io
 import system
+import ./collapse
 import ./reading
+import ./report
 
 // Loads a model bridge or hanging frame until it drops.
 data Options {
@@ -21,8 +23,13 @@ fn read_text(file: cli.File?) -> Text {
 fn run(options: Options) {
   text = read_text(options.file)
   frame = reading.read_frame(text) catch e { fail Failure.bad_frame(e.describe()) }
-  summary = "{frame.title}: {frame.joints.size} joints, {frame.members.size} members\n"
-  io.with_stdout(add => add(summary)) catch e { fail Failure.write_failed("{e}") }
+  breaks = collapse.load_until_it_drops(frame) catch _ {
+    fail Failure.bad_frame("the frame is so nearly limp that its forces can't be worked out")
+  }
+
+  io.with_stdout(add => add(report.text(frame, breaks))) catch e {
+    fail Failure.write_failed("{e}")
+  }
 }
 
 fn report_error(exit_code: u8, message: Str) -> u8 {

@@ -10,13 +10,23 @@ const hook = """
   load end
   """
 
+const hook_report = """
+  Hook
+
+  #  Load  Member   Failure       Force  Strength
+  1  50 N  top-end  pulled apart   50 N      50 N
+
+  The frame falls at 50 N, after 1 failure.
+
+  """
+
 fn with_tool(scene: fn()) {
   scenarios.run(main, autostart: false, files: [("hook", hook)], scene)
 }
 
 test "reads a file or standard input" with scenarios {
   with_tool(() => {
-    expect run_command("hook") == CommandResult { stdout: "Hook: 2 joints, 1 members\n" }
+    expect run_command("hook") == CommandResult { stdout: hook_report }
     expect run_command("", input: hook) == run_command("hook")
   })
 }

@@ -20,7 +20,7 @@ expect_text() {
 
 printf 'joint A 0 1\njoint B 0 0\nsupport A pin\nmember A B 50 10\nload B\n' > hook
 expect_exit 0 "$PROGRAM" hook
-expect_text out '2 joints'
+expect_text out 'falls at 50 N'
 
 expect_exit 2 "$PROGRAM" missing
 expect_text err 'no such file or folder'

@@ -1,0 +1,57 @@
+// The list of failures, in the words that both the terminal and the picture use.
+import printf
+import unicode
+import ./collapse { Break }
+import ./frame { Frame }
+
+pub const headings: List<Text> = ["#", "Load", "Member", "Failure", "Force", "Strength"]
+
+// One row for each break, with a cell for each heading.
+pub fn rows(frame: Frame, breaks: [Break]) -> List<List<Text>> {
+  List.filled_by(breaks.size, index => {
+    step = breaks[index]
+    member = frame.members[step.member]
+    force = step.forces[step.member] * step.load
+    (failure, strength) = if force < 0.0 {
+      ("crushed", member.push)
+    } else {
+      ("pulled apart", member.pull)
+    }
+
+    [
+      "{index + 1}",
+      amount(frame, step.load),
+      frame.name_of(member),
+      failure,
+      amount(frame, force.abs()),
+      amount(frame, strength),
+    ]
+  })
+}
+
+pub fn verdict(frame: Frame, breaks: [Break]) -> Text {
+  last = breaks.last() else return "The frame can move freely from the start, so it holds no load."
+  "The frame falls at {amount(frame, last.load)}, after {breaks.size.with_noun("failure", "failures")}."
+}
+
+pub fn text(frame: Frame, breaks: [Break]) -> Text {
+  var page = "{printf.replace_control_chars(frame.title)}\n\n"
+  if not breaks.is_empty() {
+    cells = [headings] + rows(frame, breaks)
+    page += unicode.format_table(cells, [:right, :right, :left, :left, :right, :right]) + "\n"
+  }
+
+  "{page}{printf.replace_control_chars(verdict(frame, breaks))}\n"
+}
+
+pub fn amount(frame: Frame, value: F64) -> Text { "{figure(value)} {frame.unit}" }
+
+// Rounds to four significant digits, but never to more than a whole number.
+pub fn figure(value: F64) -> Text {
+  places = (3.0 - value.log10().floor()).to_int_clamped(0, 100)
+  digits = value.to_fixed(places)
+  if places == 0 { return digits }
+  var end = digits.size
+  while digits[end - 1] == '0' { end -= 1 }
+  digits[..end].trim_suffix(".")
+}

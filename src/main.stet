@@ -1,35 +1,54 @@
-// The command: reads a frame's description, and prints the list of its failures.
+// The command: reads a frame's description, prints the list of its failures and saves its picture.
 import cli
 import io
 import system
 import ./collapse
+import ./picture
 import ./reading
 import ./report
 
 // Loads a model bridge or hanging frame until it drops.
 data Options {
-  file: cli.File?,  // the frame's description, which is otherwise read from standard input
+  file: cli.File?,       // the frame's description, which is otherwise read from standard input
+  svg: cli.FileOrDash?,  // save the picture here, or with -, print it in place of the list
 }
 
-Options is cli.Cli { file as "FILE" }
+Options is cli.Cli { file as "FILE", svg as "-o --svg SVG" }
 
-type Failure = bad_frame(Text) | read_failed(Text) | write_failed(Text)
+type Failure = bad_frame(Text) | bad_file(Text) | write_failed(Text)
 
 fn read_text(file: cli.File?) -> Text {
-  bytes = io.reader_or_stdin(file?.path()).read_all() catch e { fail Failure.read_failed("{e}") }
+  bytes = io.reader_or_stdin(file?.path()).read_all() catch e { fail Failure.bad_file("{e}") }
   bytes.into_text() else fail Failure.bad_frame("the description isn't UTF-8 text")
 }
 
+fn check_input_is_kept(options: Options) {
+  input = options.file?.path() else return
+  output = options.svg?.path() else return
+  is_same = io.is_same_file(input, output) catch e { fail Failure.bad_file("{e}") }
+  if is_same {
+    fail Failure.bad_file("the picture would overwrite the frame's description")
+  }
+}
+
+fn write(path: Path?, text: Str) {
+  io.save_or_print(path, add => add(text)) catch e { fail Failure.write_failed("{e}") }
+}
+
 fn run(options: Options) {
+  check_input_is_kept(options)
   text = read_text(options.file)
   frame = reading.read_frame(text) catch e { fail Failure.bad_frame(e.describe()) }
   breaks = collapse.load_until_it_drops(frame) catch _ {
     fail Failure.bad_frame("the frame is so nearly limp that its forces can't be worked out")
   }
 
-  io.with_stdout(add => add(report.text(frame, breaks))) catch e {
-    fail Failure.write_failed("{e}")
+  if options.svg is some(output) {
+    write(output.path(), picture.svg(frame, breaks))
+    if output.path() is none { return }
   }
+
+  write(none, report.text(frame, breaks))
 }
 
 fn report_error(exit_code: u8, message: Str) -> u8 {
@@ -41,7 +60,7 @@ fn main() -> u8 {
   run(options) catch failure {
     return match failure {
       :bad_frame(message) => report_error(1, message)
-      :read_failed(message) => report_error(2, message)
+      :bad_file(message) => report_error(2, message)
       :write_failed(message) => report_error(3, message)
     }
   }

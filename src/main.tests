@@ -1,5 +1,5 @@
 // These tests run the real main on a simulated machine.
-import server/scenarios { CommandResult, run_command, write_file }
+import server/scenarios { CommandResult, read_file, run_command, write_file }
 
 const hook = """
   title Hook
@@ -40,5 +40,27 @@ test "says what's wrong with its input" with scenarios {
     write_file("binary", [u8(255)])
     expect run_command("binary")
       == CommandResult { exit_code: 1, stderr: "drops: the description isn't UTF-8 text\n" }
+  })
+}
+
+test "saves the picture beside the list, or prints it alone" with scenarios {
+  with_tool(() => {
+    expect run_command("hook -o hook.svg") == CommandResult { stdout: hook_report }
+    printed = run_command("hook --svg -").stdout
+    expect printed.starts_with("<svg ") and printed.ends_with("</svg>\n")
+    expect read_file("hook.svg") == printed
+  })
+}
+
+test "a run that fails leaves the files as they were" with scenarios {
+  with_tool(() => {
+    expect run_command("hook -o hook") == CommandResult {
+      exit_code: 2,
+      stderr: "drops: the picture would overwrite the frame's description\n",
+    }
+
+    expect run_command("-o hook", input: "nonsense").exit_code == 1
+    expect run_command("hook -o missing/hook.svg").exit_code == 3
+    expect read_file("hook") == hook
   })
 }

@@ -1,0 +1,38 @@
+import ./collapse
+import ./samples { frame_of }
+
+fn svg_of(frame: Frame) -> Text { svg(frame, collapse.load_until_it_drops(frame)) }
+
+// The line of the picture that draws the member with this name.
+fn member_in(drawn: Str, name: Str) -> Text {
+  drawn.lines().first_where(row => row.contains("<title>{name}: ")) else panic("it isn't drawn")
+}
+
+test "members are colored by their strain as the first one breaks" {
+  drawn = svg_of(samples.roof())
+  expect member_in(drawn, "A-B").contains("stroke=\"{palette.strain_color(0.16)}\"")
+  expect member_in(drawn, "C-B").contains("stroke=\"#1884ff\"")
+}
+
+test "the failures are listed in order" {
+  drawn = svg_of(samples.fan(500.0, 125.0, 400.0))
+  var rest = drawn[..]
+  for cell in ["Strength", "1", "253 N", "M-W", "pulled apart", "2", "640 N", "R-W"] {
+    rest = rest.cut_text(">{cell}</text>").1 else panic("a cell is missing, or out of order")
+  }
+
+  expect rest.contains("The frame falls at 640 N, after 2 failures.")
+}
+
+test "names can't add markup" {
+  drawn = svg_of(frame_of("""
+    title <script>&
+    unit <script>; joint <script> 0 1; joint B 0 0; support <script> pin; member <script> B 1 1; load B
+    """))
+  expect not drawn.contains("<script") and drawn.contains("&lt;script&gt;&amp;")
+}
+
+test "every number in the picture is finite" (seed: u64) {
+  drawn = svg_of(samples.random_frame(seed)).lower_ascii().replace("indefinite", "")
+  expect not drawn.contains("nan") and not drawn.contains("inf")
+}

@@ -12,6 +12,8 @@ const rising_time = 5.0
 const longest_wait = 0.5
 const all_waits = 16.0
 
+const ending_shots = 125
+
 // Real sag is too small to see, so it's scaled until the largest is this many pixels.
 const largest_sag = 16.0
 
@@ -27,14 +29,15 @@ pub data Shot {
 pub fn shoot(frame: Frame, stage: Stage, breaks: [Break]) -> List<Shot> {
   var shots = loading_shots(frame, stage, breaks)
   joints = shots.last()?.joints else stage.joints
-  shots.push(Shot {
+  last = Shot {
     load: breaks.last()?.load else 0.0,
     broken: breaks.size,
     strains: List.filled(frame.members.size, 0.0),
     joints,
     buckets: stage.hanging_buckets(joints),
-  })
+  }
 
+  shots.grow_by(ending_shots, last)
   shots
 }
 

@@ -1,4 +1,5 @@
-// Draws the frame as an SVG, at the moment before its first break, above the list of failures.
+// Draws the film as an animated SVG, above the list of failures. A viewer that can't animate shows
+// the moment before the first break.
 import markup
 import vectors { vec2 }
 import ./collapse { Break }
@@ -8,6 +9,7 @@ import ./palette
 import ./report
 import ./scenery { line, pair, pixels }
 import ./stage { Stage, support_height, width }
+import ./tracks
 
 const margin = 32.0
 const row_height = 26.0
@@ -51,13 +53,51 @@ fn Picture.draw(self) -> Html {
     """
 }
 
+// The first shot in which this many members have broken.
+fn Picture.shot_after(self, broken: Size) -> Size {
+  @shots.partition_point(shot => shot.broken < broken)
+}
+
+fn Picture.shown_after(self, broken: Size, dimmed: F64 = 0.0) -> Html {
+  tracks.shown(@shot_after(broken), @shots.size, @shots.size, dimmed)
+}
+
 fn Picture.header(self) -> Html {
   title_size = pixels(min(26.0, 1100.0 / F64(@frame.title.char_count())))
+  rows = report.rows(@frame, @breaks)
+  captions = @changing_text(shot => {
+    if shot.broken == @breaks.size {
+      report.verdict(@frame, @breaks)
+    } else if shot.broken == 0 {
+      "Every member holds."
+    } else {
+      report.sentence(rows[shot.broken - 1])
+    }
+  })
+
+  loads = @changing_text(shot => report.amount(@frame, shot.load))
   """
     <text x="{margin}" y="48" font-size="{title_size}" font-weight="bold">{@frame.title}</text>
-    <text x="{width - margin}" y="60" font-size="36" font-weight="bold" text-anchor="end" fill="#f2c14e">{report.amount(@frame, @shots[@poster].load)}</text>
+    <g transform="translate({margin} 78)" font-size="17" fill="#aab6c8">{captions}</g>
+    <g transform="translate({width - margin} 52)" font-size="36" font-weight="bold" text-anchor="end" fill="#f2c14e">{loads}</g>
 
     """
+}
+
+// SVG can't animate words, so each text has its own element, which is shown in its turn.
+fn Picture.changing_text(self, text_for: fn(Shot) -> Text) -> List<Html> {
+  texts = @shots.map(text_for)
+  var parts = List<Html>(), from = 0
+  for to in 1..=texts.size {
+    if to < texts.size and texts[to] == texts[from] { continue }
+    opacity = if from <= @poster < to { 1 } else { 0 }
+    parts.push(
+      "<text opacity='{opacity}'>{texts[from]}{tracks.shown(from, to, texts.size)}</text>\n"
+    )
+    from = to
+  }
+
+  parts
 }
 
 fn Picture.members(self) -> List<Html> {
@@ -69,8 +109,17 @@ fn Picture.member(self, index: Size) -> Html {
   still = @shots[@poster]
   strengths =
     "{report.amount(@frame, member.pull)} pulling, {report.amount(@frame, member.push)} pushing"
+  var motion: List<Html> = [
+    tracks.line(@shots.map(shot => (shot.joints[member.from], shot.joints[member.to]))),
+    tracks.strain(@shots.map(shot => shot.strains[index])),
+  ]
+
+  if @breaks.find_where(step => step.member == index) is some(before) {
+    motion.push(tracks.shown(0, @shot_after(before + 1), @shots.size))
+  }
+
   """
-    <path d="{line(still.joints[member.from], still.joints[member.to])}" stroke="{palette.strain_color(still.strains[index])}"><title>{@frame.name_of(member)}: {strengths}</title></path>
+    <path d="{line(still.joints[member.from], still.joints[member.to])}" stroke="{palette.strain_color(still.strains[index])}"><title>{@frame.name_of(member)}: {strengths}</title>{motion}</path>
 
     """
 }
@@ -79,7 +128,7 @@ fn Picture.joints(self) -> List<Html> { List.filled_by(@frame.joints.size, index
 
 fn Picture.joint(self, index: Size) -> Html {
   joint = @frame.joints[index]
-  var parts = List<Html>()
+  var parts: List<Html> = [tracks.place(@shots.map(shot => shot.joints[index]))]
   if joint.support is :roller | :slider {
     mount =
       @stage.mounts.first_where(mount => mount.joint == index) else panic("a support has a mount")
@@ -104,13 +153,15 @@ fn Picture.joint(self, index: Size) -> Html {
 
 fn Picture.buckets(self) -> List<Html> {
   still = @shots[@poster]
+  base = vec2(0.0, 100.0)
+  filling = tracks.line(@shots.map(shot => (base, @sand_top(shot))))
 
   // The bucket is 100 high, with the top of its handle at 0.
   var parts: List<Html> = [
     """
       <defs><g id="bucket">
       <clipPath id="inside"><path d="M-46 34H46L34 98H-34Z"/></clipPath>
-      <path d="{line(vec2(0.0, 100.0), @sand_top(still))}" stroke="#f2c14e" stroke-width="100" clip-path="url(#inside)"/>
+      <path d="{line(base, @sand_top(still))}" stroke="#f2c14e" stroke-width="100" clip-path="url(#inside)">{filling}</path>
       <path d="M-46 34H46L34 98H-34ZC-40-11 40-11 46 34" fill="none" stroke="#aab6c8" stroke-width="5" stroke-linejoin="round"/>
       </g></defs>
 
@@ -118,9 +169,11 @@ fn Picture.buckets(self) -> List<Html> {
   ]
 
   for index, bucket in @stage.buckets {
+    rope = tracks.line(@shots.map(shot => (shot.joints[bucket.joint], shot.buckets[index])))
+    swing = tracks.place(@shots.map(shot => shot.buckets[index]))
     parts.push("""
-      <path d="{line(still.joints[bucket.joint], still.buckets[index])}" stroke="#aab6c8" stroke-width="1.5"/>
-      <g transform="translate({pair(still.buckets[index])})"><use href="#bucket" transform="scale({(bucket.height / 100.0).round_to(3)})"/></g>
+      <path d="{line(still.joints[bucket.joint], still.buckets[index])}" stroke="#aab6c8" stroke-width="1.5">{rope}</path>
+      <g transform="translate({pair(still.buckets[index])})">{swing}<use href="#bucket" transform="scale({(bucket.height / 100.0).round_to(3)})"/></g>
 
       """)
   }
@@ -144,7 +197,7 @@ fn Picture.badge(self, index: Size) -> Html {
   at = joints[member.from].mix(joints[member.to], 0.32)
   scale = (@stage.stick_width / 6.0).clamp(0.6, 1.0).round_to(2)
   """
-    <g transform="translate({pair(at)}) scale({scale})"><circle r="11" fill="#f2c14e"/><text y="4.5" text-anchor="middle" font-size="13" font-weight="bold" fill="#111722">{index + 1}</text></g>
+    <g transform="translate({pair(at)}) scale({scale})">{@shown_after(index + 1)}<circle r="11" fill="#f2c14e"/><text y="4.5" text-anchor="middle" font-size="13" font-weight="bold" fill="#111722">{index + 1}</text></g>
 
     """
 }
@@ -153,7 +206,9 @@ fn Picture.failure_list(self, top: F64) -> List<Html> {
   if @breaks.is_empty() { return [] }
   var lines: List<Html> = ["<g fill='#8b98ad'>{list_row(report.headings, top)}</g>\n"]
   for index, cells in report.rows(@frame, @breaks) {
-    lines.push("<g>{list_row(cells, top + row_height * F64(index + 1))}</g>\n")
+    lines.push(
+      "<g>{@shown_after(index + 1, 0.25)}{list_row(cells, top + row_height * F64(index + 1))}</g>\n"
+    )
   }
 
   lines

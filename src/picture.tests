@@ -36,3 +36,35 @@ test "every number in the picture is finite" (seed: u64) {
   drawn = svg_of(samples.random_frame(seed)).lower_ascii().replace("indefinite", "")
   expect not drawn.contains("nan") and not drawn.contains("inf")
 }
+
+// When the first opacity in this part of the picture changes, as a share of the film.
+fn first_change(part: Str) -> F64 {
+  opacity = part.cut_text(`attributeName="opacity"`).1 else panic("it's always shown")
+  times = opacity.cut_text(`keyTimes="0;`).1 else panic("it never changes")
+  times.cut('"').0.cut(';').0.to_float() else panic("that isn't a time")
+}
+
+test "each member vanishes as its row lights up, in the list's order" (seed: u64) {
+  whole = samples.random_frame(seed)
+  breaks = collapse.load_until_it_drops(whole)
+  drawn = svg(whole, breaks)
+  rows = drawn.lines().filter(row => row.starts_with("<g><animate"))
+  expect rows.size == breaks.size
+  for index, member in whole.members {
+    name = whole.name_of(member)
+    if breaks.find_where(step => step.member == index) is some(at) {
+      expect rows[at].contains(">{name}<")
+      expect first_change(member_in(drawn, name)) == first_change(rows[at])
+    } else {
+      expect not member_in(drawn, name).contains("opacity")
+    }
+  }
+
+  for at in 1..rows.size { expect first_change(rows[at - 1]) < first_change(rows[at]) }
+}
+
+test "the caption names each break that the frame survives" {
+  drawn = svg_of(samples.fan(500.0, 125.0, 400.0))
+  expect drawn.contains(">M-W was pulled apart at 253 N.<animate")
+  expect drawn.contains(">The frame falls at 640 N, after 2 failures.<animate")
+}

@@ -29,6 +29,9 @@ pub fn rows(frame: Frame, breaks: [Break]) -> List<List<Text>> {
   })
 }
 
+// One of `rows`, as a caption.
+pub fn sentence(row: [Text]) -> Text { "{row[2]} was {row[3]} at {row[1]}." }
+
 pub fn verdict(frame: Frame, breaks: [Break]) -> Text {
   last = breaks.last() else return "The frame can move freely from the start, so it holds no load."
   "The frame falls at {amount(frame, last.load)}, after {breaks.size.with_noun("failure", "failures")}."

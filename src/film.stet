@@ -1,6 +1,7 @@
 // Turns the breaks into evenly spaced shots, which say where everything is at each moment.
 import vectors { vec2 }
 import ./collapse { Break }
+import ./fall { Fall }
 import ./frame { Frame, Point }
 import ./stage { Stage }
 
@@ -12,7 +13,8 @@ const rising_time = 5.0
 const longest_wait = 0.5
 const all_waits = 16.0
 
-const ending_shots = 125
+const held_shots = 25
+const falling_shots = 150
 
 // Real sag is too small to see, so it's scaled until the largest is this many pixels.
 const largest_sag = 16.0
@@ -29,15 +31,28 @@ pub data Shot {
 pub fn shoot(frame: Frame, stage: Stage, breaks: [Break]) -> List<Shot> {
   var shots = loading_shots(frame, stage, breaks)
   joints = shots.last()?.joints else stage.joints
-  last = Shot {
-    load: breaks.last()?.load else 0.0,
-    broken: breaks.size,
-    strains: List.filled(frame.members.size, 0.0),
-    joints,
-    buckets: stage.hanging_buckets(joints),
+  load = breaks.last()?.load else 0.0
+
+  // A frame that never stands is held still for a moment, so that its shape can be seen.
+  strains = List.filled(frame.members.size, 0.0)
+  if breaks.is_empty() {
+    held = Shot { load, broken: 0, strains, joints, buckets: stage.hanging_buckets(joints) }
+    shots.grow_by(held_shots, held)
   }
 
-  shots.grow_by(ending_shots, last)
+  var fall = Fall(frame, stage, joints, Set.of(breaks.map(step => step.member)))
+  for _ in 0..falling_shots {
+    shots.push(Shot {
+      load,
+      broken: breaks.size,
+      strains,
+      joints: fall.joints(),
+      buckets: fall.buckets(),
+    })
+
+    fall.advance(1.0 / shots_per_second)
+  }
+
   shots
 }
 

@@ -17,6 +17,10 @@ const block_half_width = 22.0
 
 pub data Block { low: Point, high: Point }
 
+pub fn Block.has(self, at: Point) -> Bool { @low.x < at.x < @high.x and @low.y < at.y < @high.y }
+
+pub fn Block.is_bank(self) -> Bool { @low.x == 0.0 or @high.x == width }
+
 // `toward` is the direction from the joint to its block.
 pub data Mount { joint: Size, toward: Point, block: Block }
 pub data Bucket { joint: Size, height: F64 }

@@ -1,0 +1,157 @@
+// Lets what's left of the frame fall. This is for the eye, in pixels, and breaks nothing more.
+//
+// The joints and buckets are weights. In each small step they fly freely, and are then moved back
+// to where the members, ropes, supports and ground allow.
+import random
+import vectors { vec2 }
+import ./frame { Frame, Point }
+import ./stage { Block, Stage, rope_length }
+
+// In pixels and seconds. It's far less than a model's real gravity, so the fall is in slow motion.
+pub const gravity = 620.0
+
+// More steps make the members stiffer.
+const steps_per_second = 8000.0
+const air_drag = 0.45
+const ground_drag = 12.0
+
+// Each joint starts with about this speed, or a pole that's exactly upright would never topple.
+const nudge = 20.0
+
+// The buckets together weigh this many times as much as the frame.
+const load_weight = 1.5
+
+// `lightness` is 1 over the mass, in each direction. It's 0 in a direction that a support holds.
+// `depth` is how far the body reaches below `at`.
+data Body { at: Point, before: Point, lightness: Point, depth: F64 }
+data Link { from: Size, to: Size, length: F64, can_slacken: Bool }
+
+// A roller or a slider is held only until it runs off its block.
+data Rail { joint: Size, block: Block }
+
+// `bodies` has the joints, and then the buckets.
+pub type Fall {
+  bodies: List<Body>,
+  joint_count: Size,
+  links: List<Link>,
+  rails: List<Rail>,
+  banks: List<Block>,
+  floor: F64,
+}
+
+// Starts from `joints`, with the members that aren't `broken`.
+pub fn Fall.new(frame: Frame, stage: Stage, joints: [Point], broken: Set<Size>) -> Fall {
+  var rng = random.new(1), bodies = List<Body>(), links = List<Link>()
+  for index, joint in frame.joints {
+    lightness = vec2(
+      if joint.support.holds_x { 0.0 } else { 1.0 },
+      if joint.support.holds_y { 0.0 } else { 1.0 },
+    )
+
+    speed = vec2(0.5 + rng.float(), rng.float()) * lightness * nudge
+    at = joints[index]
+    bodies.push(Body {
+      at,
+      before: at - speed / steps_per_second,
+      lightness,
+      depth: stage.stick_width,
+    })
+  }
+
+  for index, member in frame.members {
+    if broken.has(index) { continue }
+    length = (joints[member.to] - joints[member.from]).length()
+    links.push(Link { from: member.from, to: member.to, length, can_slacken: false })
+  }
+
+  for index, at in stage.hanging_buckets(joints) {
+    bucket = stage.buckets[index]
+    mass = load_weight * F64(joints.size) * frame.joints[bucket.joint].share
+    links.push(Link { from: bucket.joint, to: bodies.size, length: rope_length, can_slacken: true })
+    before = at - (bodies[bucket.joint].at - bodies[bucket.joint].before)
+    bodies.push(Body { at, before, lightness: vec2(1.0, 1.0) / mass, depth: bucket.height })
+  }
+
+  rails = stage.mounts
+    .filter(mount => frame.joints[mount.joint].support is not :pin)
+    .map(mount => Rail { joint: mount.joint, block: mount.block })
+
+  // Any other block is behind the frame, which falls past it.
+  var banks = List<Block>()
+  for mount in stage.mounts {
+    if mount.block.is_bank() and not bodies.any(body => mount.block.has(body.at)) {
+      _ = banks.push_unique(mount.block)
+    }
+  }
+
+  Fall { bodies, joint_count: joints.size, links, rails, banks, floor: stage.floor }
+}
+
+pub fn Fall.joints(self) -> List<Point> { @bodies[..@joint_count].map(body => body.at) }
+pub fn Fall.buckets(self) -> List<Point> { @bodies[@joint_count..].map(body => body.at) }
+
+pub fn Fall.advance(edit self, seconds: F64) {
+  steps = (seconds * steps_per_second).round().to_int() else panic("the time is finite")
+  for _ in 0..steps {
+    for edit body in @bodies { body.fly() }
+
+    // Going through the links only one way would feed a shudder in a braced frame, until it blew
+    // up.
+    for link in @links { pull_together(edit @bodies, link) }
+    for link in reverse @links { pull_together(edit @bodies, link) }
+    for rail in @rails { @bodies[rail.joint].leave_if_off(rail.block) }
+    for edit body in @bodies {
+      for bank in @banks { body.keep_out_of(bank) }
+      body.keep_above(@floor)
+    }
+  }
+}
+
+fn Body.fly(edit self) {
+  var move = (@at - @before) * (1.0 - air_drag / steps_per_second)
+  if @lightness.y > 0.0 { move.y += gravity / (steps_per_second * steps_per_second) }
+  @before = @at
+  @at += move
+}
+
+fn pull_together(edit bodies: [Body], link: Link) {
+  (from, to) = (bodies[link.from], bodies[link.to])
+  span = to.at - from.at
+  length = span.length()
+  if length == 0.0 or (link.can_slacken and length < link.length) { return }
+
+  // Where the supports leave a link almost no way to change its length, trying would fling its
+  // ends.
+  along = span / length
+  give = (from.lightness + to.lightness).dot(along * along)
+  if give < 1e-4 { return }
+  pull = along * ((length - link.length) / give)
+  bodies[link.from].at += pull * from.lightness
+  bodies[link.to].at -= pull * to.lightness
+}
+
+fn Body.leave_if_off(edit self, block: Block) {
+  is_on = if @lightness.y == 0.0 {
+    block.low.x <= @at.x <= block.high.x
+  } else {
+    block.low.y <= @at.y <= block.high.y
+  }
+
+  if not is_on { @lightness = vec2(1.0, 1.0) }
+}
+
+// Leaves by the nearest of the bank's top and sides.
+fn Body.keep_out_of(edit self, bank: Block) {
+  if not bank.has(@at) { return }
+  side = if bank.low.x == 0.0 { bank.high.x } else { bank.low.x }
+  if @at.y - bank.low.y < (@at.x - side).abs() { @land(bank.low.y) } else { @at.x = side }
+}
+
+fn Body.keep_above(edit self, floor: F64) {
+  if @at.y > floor - @depth { @land(floor - @depth) }
+}
+
+fn Body.land(edit self, y: F64) {
+  @at.y = y
+  @before.x += (@at.x - @before.x) * (ground_drag / steps_per_second)
+}

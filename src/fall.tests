@@ -1,0 +1,47 @@
+import ./collapse
+import ./samples { frame_of }
+
+fn fall_of(whole: Frame) -> Fall {
+  placed = Stage(whole)
+  broken = collapse.load_until_it_drops(whole).map(step => step.member)
+  Fall(whole, placed, placed.joints, Set.of(broken))
+}
+
+fn after_falling(whole: Frame) -> Fall {
+  var falling = fall_of(whole)
+  falling.advance(5.0)
+  falling
+}
+
+test "a broken bridge pulls its roller off the bank, and its bucket lands on the floor" {
+  bridge = samples.braced_bridge(6)
+  placed = Stage(bridge)
+  fallen = after_falling(bridge)
+  expect fallen.joints()[0] == placed.joints[0]
+  expect fallen.joints()[12].y > placed.joints[12].y + 50.0
+  expect fallen.buckets()[0].y.is_near(placed.floor - placed.buckets[0].height, 0.5)
+}
+
+test "an upright pole topples" {
+  pole = frame_of("joint A 0 0; joint B 0 1; support A pin; member A B 1 1; load B")
+  joints = after_falling(pole).joints()
+  expect joints[1].y > joints[0].y
+}
+
+test "members keep their lengths, pins hold, and nothing goes through the floor" {
+  whole = samples.random_frame(u64(each(0..40)))
+  placed = Stage(whole)
+  var falling = fall_of(whole)
+  for _ in 0..50 {
+    falling.advance(0.1)
+    joints = falling.joints()
+    for link in falling.links.filter(link => not link.can_slacken) {
+      expect (joints[link.to] - joints[link.from]).length().is_near(link.length, 2.0)
+    }
+
+    for index, joint in whole.joints {
+      expect joints[index].y <= placed.floor
+      if joint.support is :pin { expect joints[index] == placed.joints[index] }
+    }
+  }
+}

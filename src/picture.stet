@@ -4,15 +4,17 @@ import markup
 import vectors { vec2 }
 import ./collapse { Break }
 import ./film { Shot }
-import ./frame { Frame, Point }
+import ./frame { Frame, Member, Point }
 import ./palette
 import ./report
 import ./scenery { line, pair, pixels }
 import ./stage { Stage, support_height, width }
+import ./stub
 import ./tracks
 
 const margin = 32.0
 const row_height = 26.0
+const flash_shots = 6
 
 // Where each of the report's columns is.
 const columns = [
@@ -45,7 +47,7 @@ fn Picture.draw(self) -> Html {
     <rect width="{width}" height="{height}" fill="#111722"/>
     {scenery.backdrop(@frame, @stage)}{@header()}{@buckets()}
     <g fill="none" stroke-width="{pixels(@stage.stick_width)}" stroke-linecap="round">
-    {@members()}</g>
+    {@stubs()}{@members()}</g>
     {@joints()}{@badges()}{@failure_list(list_top)}
     <text x="{margin}" y="{verdict_y}" font-weight="bold">{report.verdict(@frame, @breaks)}</text>
     </svg>
@@ -122,6 +124,41 @@ fn Picture.member(self, index: Size) -> Html {
     <path d="{line(still.joints[member.from], still.joints[member.to])}" stroke="{palette.strain_color(still.strains[index])}"><title>{@frame.name_of(member)}: {strengths}</title>{motion}</path>
 
     """
+}
+
+fn Picture.stubs(self) -> List<Html> {
+  var parts = List<Html>()
+  for index, step in @breaks {
+    member = @frame.members[step.member]
+    snap = @shot_after(index + 1)
+    var halves = List<Html>()
+    for (root, other) in [(member.from, member.to), (member.to, member.from)] {
+      roots = @shots.map(shot => shot.joints[root])
+      ends = stub.dangle(roots, @shots[snap].joints[other], snap, @stage.floor - @stage.stick_width)
+      halves.push("<path d='{line(ends[0].0, ends[0].1)}'>{tracks.line(ends)}</path>")
+    }
+
+    parts.push(
+      "<g opacity='0' stroke='#8a7350' stroke-linecap='butt'>{@shown_after(index + 1)}{halves}</g>\n"
+    )
+    parts.push(@flash(member, snap))
+  }
+
+  parts
+}
+
+// A star where the member snaps, which draws the eye for a moment.
+fn Picture.flash(self, member: Member, snap: Size) -> Html {
+  joints = @shots[snap].joints
+  at = joints[member.from].mix(joints[member.to], 0.5)
+  rays = List.filled_by(10, ray => {
+    angle = (36.0 * F64(ray)).to_radians()
+    reach = vec2(angle.cos(), angle.sin()) * (@stage.stick_width + 3.0)
+    line(at + reach, at + reach * if ray % 2 == 0 { 3.2 } else { 2.2 })
+  })
+
+  shown = tracks.shown(snap, snap + flash_shots, @shots.size)
+  "<path d='{rays.join("")}' opacity='0' stroke='#fff3b8' stroke-width='3'>{shown}</path>\n"
 }
 
 fn Picture.joints(self) -> List<Html> { List.filled_by(@frame.joints.size, index => @joint(index)) }

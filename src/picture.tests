@@ -68,3 +68,10 @@ test "the caption names each break that the frame survives" {
   expect drawn.contains(">M-W was pulled apart at 253 N.<animate")
   expect drawn.contains(">The frame falls at 640 N, after 2 failures.<animate")
 }
+
+test "a broken member's halves appear as it vanishes" {
+  drawn = svg_of(samples.roof())
+  stubs = drawn.lines().filter(row => row.contains("#8a7350"))
+  expect stubs.size == 1 and stubs[0].count("<path") == 2
+  expect first_change(stubs[0]) == first_change(member_in(drawn, "C-B"))
+}

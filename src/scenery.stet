@@ -25,7 +25,7 @@ pub fn backdrop(frame: Frame, stage: Stage) -> Html {
     <rect y="{ceiling}" width="{width}" height="{pixels(floor - ceiling)}" fill="#1b2433"/>
     <g fill="#303c50">{blocks}<rect y="{floor}" width="{width}" height="{ground_depth}"/></g>
     <g fill="#7f8da3">{stands}</g>
-    <path d="{outline.join("")}" fill="none" stroke="#3d4a60" stroke-dasharray="3 5"/>
+    <path d="{outline.join("")}" fill="none" stroke="#4d5c76" stroke-dasharray="3 5"/>
     {legend(floor + ground_depth / 2.0)}
 
     """

@@ -27,6 +27,7 @@ pub data Bucket { joint: Size, height: F64 }
 
 pub data Stage {
   joints: List<Point>,
+  label_sides: List<Point>,
   mounts: List<Mount>,
   buckets: List<Bucket>,
   floor: F64,
@@ -58,7 +59,8 @@ pub fn Stage.new(frame: Frame) -> Stage {
 
   usual_length = frame.members.sum(member => frame.span(member).length()) / F64(frame.members.size)
   stick_width = (usual_length * scale / 14.0).clamp(1.0, 8.0)
-  Stage { joints, mounts, buckets, floor, stick_width }
+  label_sides = clearest_sides(frame, joints, mounts)
+  Stage { joints, label_sides, mounts, buckets, floor, stick_width }
 }
 
 // A support is on a wall if it's a slider or is in line with another above or below it, on the
@@ -108,6 +110,31 @@ fn block_for(joints: [Point], index: Size, toward: Point, floor: F64) -> Block {
     low: vec2(if is_leftmost { 0.0 } else { left }, face.y),
     high: vec2(if is_rightmost { width } else { right }, floor),
   }
+}
+
+// For each joint, the direction that's furthest from its members, support and rope.
+fn clearest_sides(frame: Frame, joints: [Point], mounts: [Mount]) -> List<Point> {
+  var taken = List.filled(joints.size, List<Point>())
+  for member in frame.members {
+    along = (joints[member.to] - joints[member.from]).normalize_or_zero()
+    taken[member.from].push(along)
+    taken[member.to].push(-along)
+  }
+
+  for mount in mounts { taken[mount.joint].push(mount.toward) }
+  for index, joint in frame.joints {
+    if joint.share > 0.0 { taken[index].push(vec2(0.0, 1.0)) }
+  }
+
+  sides = List.filled_by(16, step => {
+    angle = (22.5 * F64(step)).to_radians()
+    vec2(angle.sin(), -angle.cos())
+  })
+
+  taken.map(directions => {
+    sides.min_by(side => directions.map(direction => direction.dot(side)).max() else -1.0)
+      else panic("there are sides")
+  })
 }
 
 // Where each bucket's handle is, when it hangs straight down from these joints.

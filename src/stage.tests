@@ -27,3 +27,8 @@ test "every joint and bucket is in view, and clear of the floor" (seed: u64) {
     expect 0.0 < at.x < width and ceiling < at.y < placed.floor - 100.0
   }
 }
+
+test "a joint's name goes on the side away from its members" {
+  sides = Stage(samples.roof()).label_sides
+  expect sides[0].x < -0.5 and sides[1].x > 0.5 and sides[2].y < -0.9
+}

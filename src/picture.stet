@@ -179,7 +179,7 @@ fn Picture.joint(self, index: Size) -> Html {
   )
 
   // In a crowded frame, names would hide the members.
-  if @stage.stick_width >= 2.5 {
+  if @stage.stick_width >= 3.5 {
     label = @stage.label_sides[index] * 20.0 + vec2(0.0, 4.5)
     parts.push(
       "<text x='{pixels(label.x)}' y='{pixels(label.y)}' text-anchor='middle' font-size='13' stroke='#1b2433' stroke-width='3' paint-order='stroke'>{joint.name}</text>"

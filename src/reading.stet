@@ -10,7 +10,10 @@ pub fn Mistake.describe(self) -> Text {
 }
 
 // A member has to be at least this share of the frame's size, or rounding would swamp the others.
-const shortest_member = 1e-6
+const shortest_share = 1e-6
+
+// In a frame that's far smaller than this, the squares of lengths would round to 0.
+const shortest_length = 1e-9
 
 type Reader {
   frame: Frame = Frame { title: "Loaded until it drops", unit: "N", joints: [], members: [] },
@@ -127,7 +130,7 @@ fn check_whole(whole: Frame) {
   if whole.joints.all(joint => joint.support is :free) { refuse("the frame has no supports") }
   if whole.joints.all(joint => joint.share == 0.0) { refuse("the frame has no load") }
 
-  shortest = whole.extent().max_abs_component() * shortest_member
+  shortest = max(whole.extent().max_abs_component() * shortest_share, shortest_length)
   var is_used = List.filled(whole.joints.size, false)
   for member in whole.members {
     if whole.span(member).length() <= shortest {

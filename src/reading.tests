@@ -76,3 +76,14 @@ test "a frame that can't be tested is refused" {
   expect mistake_in("{triangle}\nload B")
     == "the load on B rests on its support, so it wouldn't test the frame"
 }
+
+test "a frame that's too small to work with is refused" {
+  expect mistake_in("joint A 0 1e-160\njoint B 0 0\nsupport A pin\nmember A B 1 1\nload B")
+    == "member A-B has both ends at the same place"
+}
+
+test "a number that isn't finite is refused" {
+  word = each("nan", "inf", "-inf", "1e999")
+  line = each("joint D 0 {word}", "member A B {word} 1", "member A B 1 1 {word}", "load A {word}")
+  expect mistake_in("{triangle}\n{line}").starts_with("line 13: ")
+}

@@ -5,7 +5,7 @@
 import random
 import vectors { vec2 }
 import ./frame { Frame, Point }
-import ./stage { Block, Stage, rope_length }
+import ./stage { Block, Stage, rope_length, support_height }
 
 // In pixels and seconds. It's far less than a model's real gravity, so the fall is in slow motion.
 pub const gravity = 620.0
@@ -50,12 +50,10 @@ pub fn Fall.new(frame: Frame, stage: Stage, joints: [Point], broken: Set<Size>) 
 
     speed = vec2(0.5 + rng.float(), rng.float()) * lightness * nudge
     at = joints[index]
-    bodies.push(Body {
-      at,
-      before: at - speed / steps_per_second,
-      lightness,
-      depth: stage.stick_width,
-    })
+
+    // A roller takes its wheel down with it.
+    depth = if joint.support is :roller { support_height } else { stage.stick_width }
+    bodies.push(Body { at, before: at - speed / steps_per_second, lightness, depth })
   }
 
   for index, member in frame.members {

@@ -19,6 +19,7 @@ test "a broken bridge pulls its roller off the bank, and its bucket lands on the
   fallen = after_falling(bridge)
   expect fallen.joints()[0] == placed.joints[0]
   expect fallen.joints()[12].y > placed.joints[12].y + 50.0
+  expect fallen.joints()[12].y <= placed.floor - support_height
   expect fallen.buckets()[0].y.is_near(placed.floor - placed.buckets[0].height, 0.5)
 }
 

@@ -1,0 +1,55 @@
+#!/usr/bin/env python3
+"""Runs the built program on the examples and on a large bridge, and reads each SVG as XML."""
+import os
+import pathlib
+import subprocess
+import xml.etree.ElementTree as tree
+
+examples = pathlib.Path(__file__).resolve().parent.parent / "examples"
+
+
+def check(description, verdict):
+    command = [os.environ["PROGRAM"], "-o", "out.svg"]
+    run = subprocess.run(command, input=description, capture_output=True, text=True, check=True)
+    assert run.stdout.endswith(verdict + "\n"), run.stdout
+
+    picture = tree.parse("out.svg").getroot()
+    texts = [text.text for text in picture.iter("{http://www.w3.org/2000/svg}text")]
+    assert verdict in texts
+
+    # A browser silently ignores an animation that breaks any of these rules.
+    animations = [element for element in picture.iter() if "keyTimes" in element.attrib]
+    assert len({element.get("dur") for element in animations}) == 1
+    for element in animations:
+        times = [float(time) for time in element.get("keyTimes").split(";")]
+        assert len(times) == len(element.get("values").split(";"))
+        assert times[0] == 0 and times == sorted(times) and times[-1] <= 1
+        assert times[-1] == 1 or element.get("calcMode") == "discrete"
+
+
+def braced_grid(width, height):
+    lines = [f"joint {x},{y} {x} {y}" for x in range(width + 1) for y in range(height + 1)]
+    for x in range(width + 1):
+        for y in range(height + 1):
+            if x < width:
+                lines.append(f"member {x},{y} {x + 1},{y} 300 200")
+            if y < height:
+                lines.append(f"member {x},{y} {x},{y + 1} 300 200")
+            if x < width and y < height:
+                lines.append(f"member {x},{y} {x + 1},{y + 1} 60 30")
+                lines.append(f"member {x + 1},{y} {x},{y + 1} 60 30")
+    lines += ["support 0,0 pin", f"support {width},0 roller", f"load {width // 2},0"]
+    return "\n".join(lines)
+
+
+# By hand: half the load, 22 from the middle, is held by a top chord 9 up. 150 * 9 / 11 = 122.7.
+check((examples / "warren.txt").read_text(), "The frame falls at 122.7 N, after 1 failure.")
+check((examples / "bridge.txt").read_text(), "The frame falls at 584.2 N, after 4 failures.")
+check((examples / "hanger.txt").read_text(), "The frame falls at 97.75 lb, after 4 failures.")
+check(
+    "joint A 0 0\njoint B 1 0\nsupport A pin\nmember A B 1 1\nload B",
+    "The frame can move freely from the start, so it holds no load.",
+)
+
+# This has 3,675 members, many times what a contest allows.
+check(braced_grid(60, 15), "The frame falls at 198.9 N, after 58 failures.")

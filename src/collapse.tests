@@ -1,3 +1,5 @@
+import random
+import vectors { vec2 }
 import ./model
 import ./samples { frame_of }
 
@@ -75,4 +77,31 @@ test "neither the units nor where the frame is drawn changes the story" (seed: u
   var moved = copy original
   for edit joint in moved.joints { joint.at = joint.at * 0.0254 + 17.3 }
   expect story(moved) == story(original)
+}
+
+test "finds the mechanism in a frame whose joints are almost in line" {
+  crooked = frame_of("""
+    joint 0,0 6.341733214159261e-05 -8.488303559474577e-05
+    joint 0,1 -2.399055216697072e-05 1.0000017803549142
+    joint 1,0 0.9999886873499829 -5.1034742248666955e-05
+    joint 1,1 1.000016001232528 0.9999689991927103
+    joint 2,0 1.9999508028742798 5.35351110679438e-07
+    joint 2,1 1.9999584366046435 1.000042964938898
+    member 0,0 1,0 86 42 3; member 0,0 0,1 51 10 1; member 0,0 1,1 83 58 1
+    member 1,0 0,1 27 33 2; member 0,1 1,1 64 40 3; member 1,0 2,0 78 57 1
+    member 1,0 1,1 20 54 1; member 1,0 2,1 60 40 2; member 2,0 1,1 28 37 2
+    member 1,1 2,1 42 38 2; member 2,0 2,1 31 19 2
+    support 0,0 pin; support 2,0 roller; load 1,1
+    """)
+  expect check_against_model(crooked) > 0
+}
+
+test "a bridge that's built slightly crooked is always solved" {
+  error = each(1e-8, 1e-6, 1e-4, 1e-2)
+  for seed in 0..200 {
+    var rng = random.new(u64(seed)), bridge = samples.braced_bridge(2 + seed % 9)
+    for edit joint in bridge.joints { joint.at += vec2(rng.normal(), rng.normal()) * error }
+    for edit member in bridge.members { member.push = 10.0 + 50.0 * rng.float() }
+    expect load_until_it_drops(bridge).size >= 1
+  }
 }

@@ -1,17 +1,25 @@
 // For a sparse matrix B that's given a row at a time, this keeps the upper triangular R with
-// RᵀR = BᵀB. Building R by rotations, and never forming BᵀB, keeps twice as many digits, which is
-// what tells a limp frame from a mechanism.
+// RᵀR = BᵀB + slack² I. Building R by rotations, and never forming BᵀB, keeps twice as many digits,
+// which is what tells a limp frame from a mechanism.
+//
+// The tiny slack means that R always has an inverse. Looking for zeros on R's diagonal in its place
+// would miss mechanisms in which joints are almost in line.
+import random
 
 pub data Entry { column: Size, value: F64 }
 
-// `rows[i]` is R's row i, from the diagonal to its last entry. It's empty if column i of B is a
-// combination of the columns before it.
-pub type Factor { rows: List<List<F64>> }
+// `rows[i]` is R's row i, from the diagonal to its last entry.
+pub type Factor { rows: List<List<F64>>, slack: F64 }
 
-// What's left of a row counts as rounding once it's this small beside the row's weight.
-const negligible = 1e-9
+const slack_share = 1e-10
+const null_rounds = 4
 
-pub fn Factor.new(columns: Size) -> Factor { Factor { rows: List.filled(columns, List<F64>()) } }
+// No row may have a weight under `least_weight`.
+pub fn Factor.new(columns: Size, least_weight: F64) -> Factor {
+  slack = least_weight * slack_share
+  diagonal: List<F64> = [slack]
+  Factor { rows: List.filled(columns, diagonal), slack }
+}
 
 // Adds `weight` times a row whose entries are 1 or less. This is fastest if the rows come in order
 // of their first columns.
@@ -25,13 +33,8 @@ pub fn Factor.add_row(edit self, entries: [Entry], weight: F64) {
 
   var at = 0
   while at < row.size {
-    edit kept = @rows[first + at]
-    if kept.is_empty() {
-      if row[at].abs() > negligible * weight {
-        kept.extend(row[at..])
-        return
-      }
-    } else if row[at] != 0.0 {
+    if row[at] != 0.0 {
+      edit kept = @rows[first + at]
       width = max(kept.size, row.size - at)
       kept.grow_to(width, 0.0)
       row.grow_to(at + width, 0.0)
@@ -52,40 +55,51 @@ fn rotate(edit kept: [F64], edit cleared: [F64]) {
   }
 }
 
-// Returns an x with BᵀB x = `target`, if there is one. If there's none, the answer is wrong, so the
-// caller has to check it.
+// Returns an x for which BᵀB x is near `target`, if there is one. If there's none, the answer is
+// huge and wrong, so the caller has to check it.
 pub fn Factor.solve(self, take target: List<F64>) -> List<F64> {
   for i, row in @rows {
-    target[i] = if row.is_empty() { 0.0 } else { target[i] / row[0] }
+    target[i] /= row[0]
     for k in 1..row.size { target[i + k] -= row[k] * target[i] }
   }
 
-  @substitute_back(target)
-}
-
-// Solves R x = `values` in place. Where R has no row, x keeps the given value.
-fn Factor.substitute_back(self, take values: List<F64>) -> List<F64> {
   for i, row in reverse @rows {
-    if row.is_empty() { continue }
-    values[i] = (values[i] - dot(row[1..], values[i + 1..i + row.size])) / row[0]
+    target[i] = (target[i] - dot(row[1..], target[i + 1..i + row.size])) / row[0]
   }
 
-  values
+  target
 }
 
-// Returns unit vectors at right angles to each other, which span every x with B x = 0.
-pub fn Factor.null_space(self) -> List<List<F64>> {
-  var basis = List<List<F64>>()
-  for column, row in @rows {
-    if not row.is_empty() { continue }
-    var vector =
-      @substitute_back(List.filled_by(@rows.size, i => if i == column { 1.0 } else { 0.0 }))
-    remove_parts_along(edit vector, basis)
-    length = dot(vector, vector).sqrt()
-    basis.push(vector.map(value => value / length))
+// Returns unit vectors at right angles to each other, which span every x that B shrinks to less
+// than `limit` times the least weight. `limit` has to be well above the slack's share.
+pub fn Factor.null_space(self, limit: F64) -> List<List<F64>> {
+  var basis = List<List<F64>>(), rng = random.new(1)
+  while basis.size < @rows.size {
+    start = List.filled_by(@rows.size, _ => rng.normal())
+    basis.push(@null_vector_from(start, basis, limit) else break)
   }
 
   basis
+}
+
+// Solving magnifies the part of a vector that's in the null space by 1 / slack², and the rest by
+// far less, so a few rounds leave only that part.
+fn Factor.null_vector_from(
+  self,
+  take vector: List<F64>,
+  found: [List<F64>],
+  limit: F64,
+) -> List<F64>? {
+  var growth = 0.0
+  for _ in 0..null_rounds {
+    remove_parts_along(edit vector, found)
+    vector = @solve(vector)
+    remove_parts_along(edit vector, found)
+    growth = dot(vector, vector).sqrt()
+    for edit value in vector { value /= growth }
+  }
+
+  if growth * (limit * @slack / slack_share).powi(2) > 1.0 { vector } else { none }
 }
 
 // `basis` holds unit vectors at right angles to each other.

@@ -2,7 +2,7 @@
 type Small = Int where -2 <= it <= 2
 
 fn factor_of(rows: [List<F64>], columns: Size) -> Factor {
-  var result = Factor(columns)
+  var result = Factor(columns, 1.0)
   for row in rows {
     entries = List.filled_by(columns, column => Entry { column, value: row[column] })
     result.add_row(entries.filter(entry => entry.value != 0.0), 1.0)
@@ -27,7 +27,7 @@ test "solves every system that has an answer" (drawn: List<[Small; 5]>, answer: 
 
 test "the null space is at right angles to every row, and to itself" (drawn: List<[Small; 5]>) {
   rows = drawn.map(row => halves(row))
-  basis = factor_of(rows, 5).null_space()
+  basis = factor_of(rows, 5).null_space(1e-9)
   expect basis.size >= 5 - rows.size
   for i, vector in basis {
     for row in rows { expect dot(row, vector).abs() < 1e-9 }
@@ -38,6 +38,8 @@ test "the null space is at right angles to every row, and to itself" (drawn: Lis
 }
 
 test "rounding doesn't hide that a row depends on the others" {
-  expect factor_of([[0.1, 0.2, 0.3], [0.4, 0.5, 0.6], [0.7, 0.8, 0.9]], 3).null_space().size == 1
-  expect factor_of([[0.1, 0.2, 0.3], [0.4, 0.5, 0.6], [0.7, 0.8, 0.900001]], 3).null_space() == []
+  expect factor_of([[0.1, 0.2, 0.3], [0.4, 0.5, 0.6], [0.7, 0.8, 0.9]], 3).null_space(1e-9).size
+    == 1
+  expect factor_of([[0.1, 0.2, 0.3], [0.4, 0.5, 0.6], [0.7, 0.8, 0.900001]], 3).null_space(1e-9)
+    == []
 }

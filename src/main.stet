@@ -40,7 +40,7 @@ fn run(options: Options) {
   text = read_text(options.file)
   frame = reading.read_frame(text) catch e { fail Failure.bad_frame(e.describe()) }
   breaks = collapse.load_until_it_drops(frame) catch _ {
-    fail Failure.bad_frame("the frame is so nearly limp that its forces can't be worked out")
+    fail Failure.bad_frame("the frame's forces can't be worked out accurately enough to balance")
   }
 
   if options.svg is some(output) {

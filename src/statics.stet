@@ -11,16 +11,22 @@ import ./stability
 // `forces` is positive for a pull. `sag` is how far each joint moves, on a scale of its own.
 pub data Solution { forces: List<F64>, sag: List<Point> }
 
-// The frame is rigid, but so nearly limp that rounding kept its forces from balancing.
-pub data TooLimp {}
+// Rounding kept the forces from balancing, though the load drives no motion.
+pub data Unsolved {}
 
 // A joint's columns in the equations. It has none for a direction that its support holds.
 data Columns { x: Size?, y: Size? }
 
-// Each round after the first solves for what rounding has left unbalanced.
-const rounds = 3
+// Each round after the first solves for what the rounds before have left unbalanced.
+const rounds = 4
 
-// If the load does less work than this along a free motion, that's rounding.
+// A motion is free if it stretches the members by less than this share of its size. It's limp under
+// the second share: a frame can resist it, but with forces too large to balance to the last digit.
+// So a frame also moves freely if its forces don't balance and the load drives a limp motion.
+const free_stretch = 1e-9
+const limp_stretch = 1e-6
+
+// If the load does less work than this along a motion, that's rounding.
 const least_work = 1e-9
 
 // Returns none if the frame can move freely.
@@ -36,21 +42,19 @@ pub fn solve(frame: Frame, is_broken: [Bool]) -> Solution? {
   }
 
   equations = Equations(frame, is_broken)
-  (found, moves) = equations.solve()
+  free_motions = equations.factor.null_space(free_stretch)
+  (found, sag) = equations.solve(free_motions)
   forces = List.filled_by(is_broken.size, i => if is_broken[i] { 0.0 } else { found[i] })
-  free_motions = equations.factor.null_space()
   if not balance.is_balanced(frame, forces) {
-    is_driven = free_motions.any(motion => factor.dot(motion, equations.loads).abs() > least_work)
-    if not is_driven { fail TooLimp {} }
+    limp_motions = equations.factor.null_space(limp_stretch)
+    is_driven = limp_motions.any(motion => factor.dot(motion, equations.loads).abs() > least_work)
+    if not is_driven { fail Unsolved {} }
     return none
   }
 
   motions = free_motions.map(motion => equations.by_joint(motion))
   if not stability.stays_put(frame, forces, motions) { return none }
 
-  // The solver's answer includes an arbitrary amount of each free motion.
-  var sag = moves
-  factor.remove_parts_along(edit sag, free_motions)
   Solution { forces, sag: equations.by_joint(sag) }
 }
 
@@ -87,13 +91,19 @@ fn Equations.new(frame: Frame, is_broken: [Bool]) -> Equations {
     span = frame.span(member)
     along = span / span.length()
     entries = columns[member.from].entries(-along) + columns[member.to].entries(along)
-    springs.push(Spring { member: index, entries, rate: member.stiffness / span.length() })
+    springs.push(Spring { member: index, entries, rate: spring_rate(frame, member) })
   }
 
   springs.sort_by(spring => spring.entries.map(entry => entry.column).min() else 0)
-  var rows = Factor(loads.size)
+  softest =
+    frame.members.map(member => spring_rate(frame, member)).min() else panic("a frame has members")
+  var rows = Factor(loads.size, softest.sqrt())
   for spring in springs { rows.add_row(spring.entries, spring.rate.sqrt()) }
   Equations { columns, loads, springs, member_count: frame.members.size, factor: rows }
+}
+
+fn spring_rate(frame: Frame, member: Member) -> F64 {
+  member.stiffness / frame.span(member).length()
 }
 
 // Numbering the joints along the frame keeps each member's columns close together, so a long bridge
@@ -111,12 +121,15 @@ fn Columns.entries(self, direction: Point) -> List<Entry> {
   entries
 }
 
-// Returns each member's force, and the move in each column.
-fn Equations.solve(self) -> (List<F64>, List<F64>) {
+// Returns each member's force, and the move in each column. No member resists a free motion, so
+// those are left out of both the load and the moves.
+fn Equations.solve(self, free_motions: [List<F64>]) -> (List<F64>, List<F64>) {
   var forces = List.filled(@member_count, 0.0), moves = List.filled(@loads.size, 0.0)
   var unbalanced = copy @loads
   for _ in 0..rounds {
-    step = @factor.solve(copy unbalanced)
+    factor.remove_parts_along(edit unbalanced, free_motions)
+    var step = @factor.solve(copy unbalanced)
+    factor.remove_parts_along(edit step, free_motions)
     for column, move in step { moves[column] += move }
     for spring in @springs {
       force = spring.rate * spring.entries.sum(entry => entry.value * step[entry.column])

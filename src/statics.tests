@@ -58,7 +58,7 @@ test "a very slender bridge stands, until a whole panel loses its diagonals" {
   expect solve_without(bridge, [diagonal, diagonal + 1]) is none
 }
 
-test "a frame that's too limp to solve isn't said to fall" {
+test "a frame that needs forces of 1e15 times the load moves freely" {
   // Each lever multiplies the force by 1,000.
   var text = "joint tip0 0 0; load tip0"
   for i in 0..5 {
@@ -68,5 +68,5 @@ test "a frame that's too limp to solve isn't said to fall" {
     text += "; member heel{i} tip{i + 1} 1 1"
   }
 
-  expect solve_without(frame_of("{text}; support tip5 pin"), []) fails TooLimp {}
+  expect solve_without(frame_of("{text}; support tip5 pin"), []) is none
 }

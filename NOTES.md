@@ -6,6 +6,10 @@
   no forces balance the load, or when they balance it only as a pencil balances on its point. It
   still stands if the load pulls it back, if it only rolls along its rollers, or if the part that's
   loose carries nothing.
+- **Should a frame that would catch itself be loaded further?** A V that loses one arm swings down
+  and hangs from the other. The test ends when it starts to move, and nothing more breaks in the
+  fall, so the animation may end with the frame still hanging. Likewise, a straight line of sticks
+  that's loaded across counts as falling, though it hardly moves.
 - **What is "strain"?** The spec gives members strengths but no elasticity, so strain is a member's
   force as a share of its strength in that direction. The most overloaded member has the most.
 
@@ -18,3 +22,19 @@
 5. The frame falls when it can move freely, and no sooner.
 6. The picture tells the same story as the list: the same members, in the same order, at the same
    loads.
+
+## Other rules
+- Strains within one part in a billion are tied, so that rounding never settles a tie.
+- A frame so nearly limp that its forces would be tens of millions of times the load may count as
+  moving freely. If rounding keeps the forces from balancing for any other reason, the command says
+  so and exits with 1.
+- Positions run from -1e9 to 1e9, strengths and shares from 1e-9 to 1e9, and stiffness from 0.001 to
+  1000. A member has to be longer than 1e-9, and than a millionth of the frame.
+- A frame needs a support, a member and a load. A joint with no members is refused, and so is a load
+  on a pin or a roller, which wouldn't test the frame.
+- Two members may join the same joints. Members that cross without a joint don't touch.
+- Loads and forces are shown to four significant digits, or to the nearest whole number if that's
+  finer.
+- The picture exaggerates sag. A loose part that carries nothing stays where it was until the fall.
+- In the fall, a roller or a slider drops once it runs off its block.
+- The same description always gives the same picture.

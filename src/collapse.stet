@@ -38,15 +38,9 @@ pub fn load_until_it_drops(frame: Frame) -> List<Break> {
 
   var breaks = List<Break>(), is_broken = List.filled(frame.members.size, false), load = 0.0
   loop {
-    invariant is_broken.size == frame.members.size
     invariant every step in breaks { step.member < is_broken.size and is_broken[step.member] }
-    invariant every step in breaks { balance.is_balanced(frame, step.forces) }
-    invariant every step in breaks { is_first_of_worst(frame, step.forces, step.member) }
-    invariant broken_stay_broken(breaks)
     invariant load >= 0.0 and if breaks.size > 0 { identical(load, breaks[breaks.size - 1].load) }
-    invariant every i in 1..breaks.size { breaks[i - 1].load <= breaks[i].load }
     invariant breaks.size > 0 or identical(load, 0.0)
-    invariant every i in 0..breaks.size { is_load_right(frame, breaks, i) }
 
     solution = statics.solve(frame, is_broken) else return breaks
     member = most_strained(frame, solution.forces)

@@ -20,7 +20,7 @@ pub fn strain(member: Member, force: F64) -> F64 {
 // Returns the breaks in order. The frame falls after the last, or at once if there are none.
 pub fn load_until_it_drops(frame: Frame) -> List<Break> {
   claim if succeeds {
-    every step in result { balance.is_balanced(frame, step.forces) }
+    every step in result { balance.balances(frame, step.forces) }
   }
 
   claim if succeeds {

@@ -35,7 +35,7 @@ pub fn solve(frame: Frame, is_broken: [Bool]) -> Solution? {
 
   claim if succeeds and result is some(solution) {
     solution.forces.size == frame.members.size
-      and balance.is_balanced(frame, solution.forces)
+      and balance.balances(frame, solution.forces)
       and every i in 0..is_broken.size {
         if is_broken[i] { solution.forces[i] == 0.0 }
       }

@@ -36,11 +36,25 @@ pub fn load_until_it_drops(frame: Frame) -> List<Break> {
     every i in 0..result.size { is_load_right(frame, result, i) }
   }
 
+  // The list is whole. It goes on while the solver finds that the rest stands, and ends as soon as
+  // it finds that the rest can move.
+  claim if succeeds {
+    every i in 0..result.size {
+      stands_with(frame, broken_by(frame, result[..i]), result[i].forces)
+    }
+  }
+
+  claim if succeeds { statics.solve(frame, broken_by(frame, result)) is none }
+
   var breaks = List<Break>(), is_broken = List.filled(frame.members.size, false), load = 0.0
   loop {
     invariant every step in breaks { step.member < is_broken.size and is_broken[step.member] }
     invariant load >= 0.0 and if breaks.size > 0 { identical(load, breaks[breaks.size - 1].load) }
     invariant breaks.size > 0 or identical(load, 0.0)
+    invariant is_broken == broken_by(frame, breaks)
+    invariant every i in 0..breaks.size {
+      stands_with(frame, broken_by(frame, breaks[..i]), breaks[i].forces)
+    }
 
     solution = statics.solve(frame, is_broken) else return breaks
     member = most_strained(frame, solution.forces)
@@ -48,8 +62,11 @@ pub fn load_until_it_drops(frame: Frame) -> List<Break> {
     // If the member is already past its strength, it breaks at the load that's hanging there.
     limit = 1.0 / strain(frame.members[member], solution.forces[member])
     if limit > load { load = limit }
+    prove stands_with(frame, broken_by(frame, breaks), solution.forces)
+    spec earlier = breaks
     is_broken[member] = true
     breaks.push(Break { member, load, forces: solution.forces, sag: solution.sag })
+    prove every i in 0..breaks.size { identical(breaks[..i], earlier[..i]) }
   }
 }
 
@@ -95,6 +112,21 @@ spec fn is_first_of_worst(frame: Frame, forces: [F64], chosen: Int) -> Bool {
     and every earlier in 0..chosen {
       any other in 0..forces.size { is_worse(frame, forces, other, earlier) }
     }
+}
+
+// The solver finds that the frame stands without these members, and gives these forces.
+spec fn stands_with(frame: Frame, is_broken: [Bool], forces: [F64]) -> Bool {
+  opaque
+  is_broken.size == frame.members.size
+    and statics.solve(frame, is_broken) returns some(solution)
+    and identical(solution.forces, forces)
+}
+
+// For each member, whether it's one of these breaks.
+spec fn broken_by(frame: Frame, breaks: [Break]) -> [Bool] {
+  claim result.size == frame.members.size
+
+  range_list(0, frame.members.size).map(member => breaks.any(step => step.member == member))
 }
 
 // No member breaks twice, and none has a force after it has broken.

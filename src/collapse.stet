@@ -1,4 +1,6 @@
 // Raises the load and breaks members, one at a time, until the frame can move freely.
+part proofs/collapse
+
 import ./balance
 import ./frame { Frame, Member, Point }
 import ./statics
@@ -36,6 +38,16 @@ pub fn load_until_it_drops(frame: Frame) -> List<Break> {
     every i in 0..result.size { is_load_right(frame, result, i) }
   }
 
+  // The harm, in forces and strengths alone: a member breaks when it could have held, or the load
+  // rises past what another could bear. The range only keeps the floats from overflowing.
+  claim if succeeds {
+    every i, step in result {
+      if is_in_range(step) {
+        suits_strengths(frame, step, i == 0 or step.load > result[i - 1].load)
+      }
+    }
+  }
+
   // The list is whole. It goes on while the solver finds that the rest stands, and ends as soon as
   // it finds that the rest can move.
   claim if succeeds {
@@ -67,6 +79,7 @@ pub fn load_until_it_drops(frame: Frame) -> List<Break> {
     is_broken[member] = true
     breaks.push(Break { member, load, forces: solution.forces, sag: solution.sag })
     prove every i in 0..breaks.size { identical(breaks[..i], earlier[..i]) }
+    proof load_suits_strengths(frame, breaks, breaks.size - 1)
   }
 }
 
@@ -112,6 +125,28 @@ spec fn is_first_of_worst(frame: Frame, forces: [F64], chosen: Int) -> Bool {
     and every earlier in 0..chosen {
       any other in 0..forces.size { is_worse(frame, forces, other, earlier) }
     }
+}
+
+spec fn is_in_range(step: Break) -> Bool {
+  own = step.forces.get(step.member) else return true
+  step.load <= 1e30 and own.abs() >= 1e-20 and every force in step.forces { force.abs() <= 1e20 }
+}
+
+// The member that broke had reached its strength. If the load rose to break it, none was past its
+// own. Both are to two parts in a billion, which leaves room for a tie.
+spec fn suits_strengths(frame: Frame, step: Break, has_risen: Bool) -> Bool {
+  opaque
+  step.member < step.forces.size
+    and step.forces.size == frame.members.size
+    and not bears(frame.members[step.member], step.forces[step.member] * step.load, 0.999999998)
+    and if has_risen {
+      every i, member in frame.members { bears(member, step.forces[i] * step.load, 1.000000002) }
+    }
+}
+
+// Whether a force is within this many times the member's strengths.
+spec fn bears(member: Member, force: F64, times: F64) -> Bool {
+  -member.push * times <= force <= member.pull * times
 }
 
 // The solver finds that the frame stands without these members, and gives these forces.

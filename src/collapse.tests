@@ -1,6 +1,6 @@
 import random
 import vectors { vec2 }
-import ./model
+import ./model { Fate }
 import ./samples { frame_of }
 
 fn story(frame: Frame) -> Text {
@@ -42,11 +42,15 @@ test "a frame that can move from the start breaks nothing" {
   expect story(frame_of("joint A 0 0; joint B 1 0; support A pin; member A B 1 1; load B")) == ""
 }
 
-// Follows the program's breaks in the model, and returns how many there were.
-fn check_against_model(frame: Frame) -> Size {
-  var broken = List<Size>(), load = 0.0
+// Follows the program's breaks in the model, and returns the frame's fate before each break and
+// after the last.
+fn fates_in_model(frame: Frame) -> List<Fate> {
+  var broken = List<Size>(), load = 0.0, fates = List<Fate>()
   for step in load_until_it_drops(frame) {
-    forces = model.solve(frame, broken).forces else panic("it stood when nothing balances the load")
+    answer = model.solve(frame, broken)
+    expect answer.fate.stands
+    fates.push(answer.fate)
+    forces = answer.forces else panic("it stood when nothing balances the load")
     for m, force in forces { expect step.forces[m].is_near(force, 1e-8) }
 
     usage = model.usage(frame, forces, step.load)
@@ -60,11 +64,25 @@ fn check_against_model(frame: Frame) -> Size {
     load = step.load
   }
 
-  expect not model.solve(frame, broken).is_rigid
-  broken.size
+  ending = model.solve(frame, broken).fate
+  expect not ending.stands
+  fates + [ending]
 }
 
-test "agrees with a plain model" (seed: u64) { _ = check_against_model(samples.random_frame(seed)) }
+// Returns how many breaks there were.
+fn check_against_model(frame: Frame) -> Size { fates_in_model(frame).size - 1 }
+
+test "agrees with a plain model" (seed: u64) {
+  _ = check_against_model(samples.random_frame(seed))
+  _ = check_against_model(samples.flimsy_frame(seed))
+}
+
+test "falls just when the model does, in every way that a frame can stand or fall" {
+  fates = List
+    .filled_by(6000, seed => u64(seed))
+    .flat_map(seed => fates_in_model(samples.flimsy_frame(seed)))
+  for fate in Fate.all { expect fates.count(met => met == fate) >= 10 }
+}
 
 test "agrees with the model on frames that take many breaks to fall" {
   counts = List.filled_by(300, seed => check_against_model(samples.random_frame(u64(seed))))

@@ -69,3 +69,37 @@ pub fn random_frame(seed: u64) -> Frame {
   for j in joints[..rng.between(1, 2)] { text += "load {j} {rng.between(1, 2)}; " }
   frame_of(text)
 }
+
+// A few joints on a narrow grid, with few members and supports, so that many of these hang, roll,
+// topple or are poised.
+pub fn flimsy_frame(seed: u64) -> Frame {
+  var rng = random.new(seed), text = ""
+  columns = rng.between(1, 3)
+  var places = List.filled_by(5 * columns, place => place)
+  rng.shuffle(edit places)
+  count = rng.between(2, 5)
+  for j, place in places[..count] { text += "joint {j} {place % columns} {place / columns}; " }
+
+  for b in 1..count {
+    parent = rng.below(b)
+    for a in 0..b {
+      if a == parent or rng.chance(0.5) {
+        text += "member {a} {b} {30 * rng.between(1, 3)} {20 * rng.between(1, 2)} {rng.between(1, 2)}; "
+      }
+    }
+  }
+
+  // Joint 0 always has a support, and joint 1 a load.
+  kinds = ["pin", "pin", "roller", "slider"]
+  text += "support 0 {kinds[rng.below(3)]}; load 1; "
+  if rng.chance(0.15) { text += "support 1 slider; " }
+  for j in 2..count {
+    if rng.chance(0.4) {
+      text += "support {j} {kinds[rng.below(4)]}; "
+    } else if rng.chance(0.4) {
+      text += "load {j} {rng.between(1, 2)}; "
+    }
+  }
+
+  frame_of(text)
+}

@@ -1,10 +1,14 @@
+import ./model
 import ./samples { frame_of }
 import ./statics
 
-// The forces can balance in every frame here, though each has a free motion.
+// The forces can balance in every frame here, though each has a free motion. These cases are worked
+// by hand, so they test the model too.
 fn stands(description: Str) -> Bool {
   whole = frame_of(description)
-  statics.solve(whole, List.filled(whole.members.size, false)) is not none
+  does_stand = statics.solve(whole, List.filled(whole.members.size, false)) is not none
+  expect model.solve(whole, []).fate.stands == does_stand
+  does_stand
 }
 
 test "a pendulum stays, and a pole topples" {

@@ -25,6 +25,8 @@
 
 ## Other rules
 - Strains within one part in a billion are tied, so that rounding never settles a tie.
+- A force under a trillionth of the largest is rounding and counts as zero, unless it's over a
+  millionth of the lightest load.
 - A frame so nearly limp that its forces would be tens of millions of times the load may count as
   moving freely. If rounding keeps the forces from balancing for any other reason, the command says
   so and exits with 1.

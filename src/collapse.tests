@@ -123,3 +123,21 @@ test "a bridge that's built slightly crooked is always solved" {
     expect load_until_it_drops(bridge).size >= 1
   }
 }
+
+test "a member that carries nothing doesn't break, however weak it is" {
+  expect story(frame_of("""
+    joint A 2 2; joint B 1 2; joint C 2 1; joint D 1 3; support A pin; support D roller
+    member A B 1e9 1 2; member A D 1 1e9; member B C 1 1e9 2; member B D 1e-9 1e-9
+    member C D 1e9 1e-9; load B; load C
+    """))
+    .starts_with("C-D at 894427190.99")
+}
+
+test "a tiny load still breaks a member that's weaker yet" {
+  expect story(frame_of("""
+    joint A 0 1; joint B 0 0; joint C 1 1; joint D 1 0; load B 1e9; load D 1e-7
+    support A pin; support C pin; support B slider; support D slider
+    member A B 1e9 1; member C D 1e-9 1
+    """))
+    .starts_with("C-D at ")
+}

@@ -43,6 +43,11 @@ pub fn Frame.extent(self) -> Point {
   high - low
 }
 
+pub fn Frame.lightest_share(self) -> F64 {
+  @joints.map(joint => joint.share).filter(share => share > 0.0).min()
+    else panic("a frame has a load")
+}
+
 pub fn Frame.name_of(self, member: Member) -> Text {
   "{@joints[member.from].name}-{@joints[member.to].name}"
 }

@@ -44,7 +44,13 @@ pub fn solve(frame: Frame, is_broken: [Bool]) -> Solution? {
   equations = Equations(frame, is_broken)
   free_motions = equations.factor.null_space(free_stretch)
   (found, sag) = equations.solve(free_motions)
-  forces = List.filled_by(is_broken.size, i => if is_broken[i] { 0.0 } else { found[i] })
+  noise = noise_in(frame, found)
+  forces = List.filled_by(is_broken.size, i => if is_broken[i] or found[i].abs() < noise {
+    0.0
+  } else {
+    found[i]
+  })
+
   if not balance.is_balanced(frame, forces) {
     limp_motions = equations.factor.null_space(limp_stretch)
     is_driven = limp_motions.any(motion => factor.dot(motion, equations.loads).abs() > least_work)
@@ -56,6 +62,13 @@ pub fn solve(frame: Frame, is_broken: [Bool]) -> Solution? {
   if not stability.stays_put(frame, forces, motions) { return none }
 
   Solution { forces, sag: equations.by_joint(sag) }
+}
+
+// A smaller force than this is rounding, which mustn't break a very weak member that carries
+// nothing. It stays well under the lightest load, whose forces are real however small they are.
+fn noise_in(frame: Frame, forces: [F64]) -> F64 {
+  largest = forces.map(force => force.abs()).max() else panic("a frame has members")
+  min(largest * 1e-12, frame.lightest_share() * 1e-6)
 }
 
 // A member's stretch is the sum of `entries` times the joints' moves, and its force is `rate` times

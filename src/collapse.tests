@@ -134,10 +134,13 @@ test "a member that carries nothing doesn't break, however weak it is" {
 }
 
 test "a tiny load still breaks a member that's weaker yet" {
-  expect story(frame_of("""
+  hooks = """
     joint A 0 1; joint B 0 0; joint C 1 1; joint D 1 0; load B 1e9; load D 1e-7
     support A pin; support C pin; support B slider; support D slider
     member A B 1e9 1; member C D 1e-9 1
-    """))
-    .starts_with("C-D at ")
+    """
+  expect story(frame_of("{hooks}; member C D 1 1")) == "C-D at 20000000, A-B at 1000000000"
+
+  // With no spare, D is then loose, and its load is too light to tell that it drops.
+  expect story(frame_of(hooks)) fails statics.Unsolved {}
 }

@@ -43,6 +43,18 @@ test "says what's wrong with its input" with scenarios {
   })
 }
 
+test "refuses a frame that it can't work out, and saves no picture" with scenarios {
+  with_tool(() => {
+    lopsided = "{hook}\njoint tip 0 2\nmember top tip 1 1\nload tip 1e-9"
+    expect run_command("-o hook.svg", input: lopsided) == CommandResult {
+      exit_code: 1,
+      stderr: "drops: the frame's forces can't be worked out accurately enough to balance\n",
+    }
+
+    expect read_file("hook.svg") is none
+  })
+}
+
 test "saves the picture beside the list, or prints it alone" with scenarios {
   with_tool(() => {
     expect run_command("hook -o hook.svg") == CommandResult { stdout: hook_report }

@@ -11,7 +11,8 @@ import ./stability
 // `forces` is positive for a pull. `sag` is how far each joint moves, on a scale of its own.
 pub data Solution { forces: List<F64>, sag: List<Point> }
 
-// Rounding kept the forces from balancing, though the load drives no motion.
+// Rounding kept the forces from balancing, though the load drives no motion, or it hid whether a
+// tiny part of the load drives one.
 pub data Unsolved {}
 
 // A joint's columns in the equations. It has none for a direction that its support holds.
@@ -28,6 +29,9 @@ const limp_stretch = 1e-6
 
 // If the load does less work than this along a motion, that's rounding.
 const least_work = 1e-9
+
+// What a lighter load than this does to a frame that can swing is lost in rounding.
+const least_share = 1e-8
 
 // Returns none if the frame can move freely.
 pub fn solve(frame: Frame, is_broken: [Bool]) -> Solution? {
@@ -53,13 +57,17 @@ pub fn solve(frame: Frame, is_broken: [Bool]) -> Solution? {
 
   if not balance.is_balanced(frame, forces) {
     limp_motions = equations.factor.null_space(limp_stretch)
-    is_driven = limp_motions.any(motion => factor.dot(motion, equations.loads).abs() > least_work)
-    if not is_driven { fail Unsolved {} }
+    if not equations.drives(limp_motions, least_work) { fail Unsolved {} }
     return none
   }
 
+  // The balance check allows a millionth of the whole load, which can hide a light part of it.
+  lightest = frame.lightest_share()
+  if equations.drives(free_motions, max(lightest * 1e-6, least_work)) { return none }
+
   motions = free_motions.map(motion => equations.by_joint(motion))
   if not stability.stays_put(frame, forces, motions) { return none }
+  if lightest < least_share and not motions.is_empty() { fail Unsolved {} }
 
   Solution { forces, sag: equations.by_joint(sag) }
 }
@@ -152,6 +160,11 @@ fn Equations.solve(self, free_motions: [List<F64>]) -> (List<F64>, List<F64>) {
   }
 
   (forces, moves)
+}
+
+// Whether the load does more than this much work along any of these motions.
+fn Equations.drives(self, motions: [List<F64>], work: F64) -> Bool {
+  motions.any(motion => factor.dot(motion, @loads).abs() > work)
 }
 
 fn Equations.by_joint(self, moves: [F64]) -> List<Point> {

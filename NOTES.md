@@ -43,6 +43,8 @@
 - Two members may join the same joints. Members that cross without a joint don't touch.
 - Loads and forces are shown to four significant digits, or to the nearest whole number if that's
   finer.
+- The film lasts under half a minute, unless there are hundreds of breaks. Each is always shown by
+  itself, at its load, for at least a 25th of a second.
 - The picture exaggerates sag. A loose part that carries nothing stays where it was until the fall.
 - In the fall, a roller or a slider drops once it runs off its block.
 - The same description always gives the same picture.

@@ -66,16 +66,10 @@ fn loading_shots(frame: Frame, stage: Stage, breaks: [Break]) -> List<Shot> {
   for broken, step in breaks {
     rise = rising_time * (step.load - start_load) / last.load
     end = start + wait + rise + wait
-    while F64(shots.size) / shots_per_second < end {
-      risen = F64(shots.size) / shots_per_second - start - wait
-      load = if risen >= rise {
-        step.load
-      } else if risen <= 0.0 {
-        start_load
-      } else {
-        start_load + (step.load - start_load) * (risen / rise)
-      }
 
+    // However short the waits are, there's a shot at the last break's load, and one at this one's.
+    var load = start_load
+    loop {
       // Each joint follows its sag on a spring, so that the frame shudders after a break.
       for index, sag in step.sag {
         goal = stage.joints[index] + vec2(sag.x, -sag.y) * (load * sag_scale)
@@ -85,9 +79,21 @@ fn loading_shots(frame: Frame, stage: Stage, breaks: [Break]) -> List<Shot> {
 
       strains = signed_strains(frame, step, load)
       shots.push(Shot { load, broken, strains, joints, buckets: stage.hanging_buckets(joints) })
+
+      now = F64(shots.size) / shots_per_second
+      if now >= end and load == step.load { break }
+      risen = now - start - wait
+      load = if risen >= rise {
+        step.load
+      } else if risen <= 0.0 {
+        start_load
+      } else {
+        start_load + (step.load - start_load) * (risen / rise)
+      }
     }
 
-    start = end
+    // If those shots ran over, the next rise still gets its time.
+    start = max(end, F64(shots.size - 1) / shots_per_second)
     start_load = step.load
   }
 

@@ -1,7 +1,6 @@
 import ./samples { frame_of }
 
-test "the film shows each break in turn, at its load, with the member at its strength" (seed: u64) {
-  whole = samples.random_frame(seed)
+fn check_film_of(whole: Frame) {
   breaks = collapse.load_until_it_drops(whole)
   shots = shoot(whole, Stage(whole), breaks)
   expect shots[0].load == 0.0 and shots[0].broken == 0
@@ -17,6 +16,14 @@ test "the film shows each break in turn, at its load, with the member at its str
     expect before.load == step.load and after.load == step.load
     expect before.strains[step.member].abs() > 1.0 - 1e-9
   }
+}
+
+test "the film shows each break in turn, at its load, with the member at its strength" (seed: u64) {
+  check_film_of(samples.random_frame(seed))
+}
+
+test "it does so when there are more breaks than the film has time for" {
+  check_film_of(samples.fraying_rope(each(250, 450)))
 }
 
 test "a loaded roof sags, with its tie pulled and its rafters pushed" {

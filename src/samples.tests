@@ -26,6 +26,13 @@ pub fn fan(left: F64, middle: F64, right: F64) -> Frame {
     """)
 }
 
+// A weight on this many strands. The weaker half break one at a time, each at a higher load, and
+// then the rest go at once.
+pub fn fraying_rope(strands: Int) -> Frame {
+  members = List.filled_by(strands, i => "member A B {i + 1} 1")
+  frame_of("joint A 0 1; joint B 0 0; support A pin; load B; {members.join("; ")}")
+}
+
 // A bridge of square panels with both diagonals, loaded in the middle.
 pub fn braced_bridge(panels: Int) -> Frame {
   var text = ""

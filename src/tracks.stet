@@ -61,7 +61,8 @@ fn value_text(kind: Kind, sample: Vec4<F64>) -> Text {
 fn element(opening: Str, values: [Text], keys: [Int], count: Size) -> Html {
   require count >= 2
 
-  times = keys.map(shot => "{(F64(shot) / F64(count - 1)).round_to(4)}")
+  places = max(4, "{count}".size + 1)
+  times = keys.map(shot => "{(F64(shot) / F64(count - 1)).round_to(places)}")
   seconds = F64(count - 1) / shots_per_second
   markup.any_html("""
     <{opening} values="{values.join(";")}" keyTimes="{times.join(";")}" dur="{seconds}s" repeatCount="indefinite"/>

@@ -11,6 +11,10 @@ test "an element is shown for just its shots" {
   expect shown(2, 11, 11, 0.25).text().contains(`values="0.25;1" keyTimes="0;0.2"`)
 }
 
+test "each shot of a very long film has a time of its own" {
+  expect shown(3, 4, 100_001).text().contains(`keyTimes="0;0.00003;0.00004"`)
+}
+
 test "no shot is further than the tolerance from what the browser shows" (moves: List<i8>) {
   var samples: List<Vec4<F64>> = [Vec4.zero(), Vec4.zero()]
   for move in moves {

@@ -29,6 +29,16 @@ pub data Shot {
 }
 
 pub fn shoot(frame: Frame, stage: Stage, breaks: [Break]) -> List<Shot> {
+  claim follows(result, breaks)
+  claim result.last() is some(last) and last.broken == breaks.size
+
+  // What falls is the frame without the members that broke, and with all the others.
+  claim before Fall.new(_, _, _, missing) {
+    every member: Size {
+      missing.has(member) == breaks.any(step => step.member == member)
+    }
+  }
+
   var shots = loading_shots(frame, stage, breaks)
   joints = shots.last()?.joints else stage.joints
   load = breaks.last()?.load else 0.0
@@ -41,7 +51,15 @@ pub fn shoot(frame: Frame, stage: Stage, breaks: [Break]) -> List<Shot> {
   }
 
   var fall = Fall(frame, stage, joints, Set.of(breaks.map(step => step.member)))
-  for _ in 0..falling_shots {
+  for fallen in 0..falling_shots {
+    invariant follows(shots, breaks)
+    invariant if fallen > 0 {
+      shots.size > 0 and shots[shots.size - 1].broken == breaks.size
+    }
+
+    invariant fallen > 0 or breaks.size == 0 or is_due(shots, breaks, breaks.size)
+    invariant breaks.size > 0 or (shots.size > 0 and shots[shots.size - 1].broken == 0)
+
     shots.push(Shot {
       load,
       broken: breaks.size,
@@ -57,6 +75,9 @@ pub fn shoot(frame: Frame, stage: Stage, breaks: [Break]) -> List<Shot> {
 }
 
 fn loading_shots(frame: Frame, stage: Stage, breaks: [Break]) -> List<Shot> {
+  claim follows(result, breaks)
+  claim if breaks.is_empty() { result.is_empty() } else { is_due(result, breaks, breaks.size) }
+
   last = breaks.last() else return []
   wait = min(longest_wait, all_waits / F64(2 * breaks.size))
   sag_scale =
@@ -64,12 +85,24 @@ fn loading_shots(frame: Frame, stage: Stage, breaks: [Break]) -> List<Shot> {
   var shots = List<Shot>(), start = 0.0, start_load = 0.0
   var joints = copy stage.joints, speeds = List.filled(stage.joints.size, vec2(0.0, 0.0))
   for broken, step in breaks {
+    invariant follows(shots, breaks)
+    invariant if broken == 0 {
+      shots.is_empty()
+    } else {
+      is_due(shots, breaks, broken) and start_load == breaks[broken - 1].load
+    }
+
     rise = rising_time * (step.load - start_load) / last.load
     end = start + wait + rise + wait
 
     // However short the waits are, there's a shot at the last break's load, and one at this one's.
     var load = start_load
     loop {
+      invariant follows(shots, breaks)
+      invariant (shots.is_empty() and broken == 0)
+        or (shots.size > 0 and shots[shots.size - 1].broken == broken)
+        or (is_due(shots, breaks, broken) and load == breaks[broken - 1].load)
+
       // Each joint follows its sag on a spring, so that the frame shudders after a break.
       for index, sag in step.sag {
         goal = stage.joints[index] + vec2(sag.x, -sag.y) * (load * sag_scale)
@@ -109,4 +142,24 @@ fn signed_strains(frame: Frame, step: Break, load: F64) -> List<F64> {
     force = step.forces[index] * load
     collapse.strain(frame.members[index], force).copysign(force)
   })
+}
+
+// Rule 6, for the shots. They start with nothing broken, and the breaks come one at a time. The
+// shots on both sides of each show its load.
+spec fn follows(shots: [Shot], breaks: [Break]) -> Bool {
+  (shots.size == 0 or shots[0].broken == 0) and every i in 1..shots.size {
+    shots[i].broken == shots[i - 1].broken or is_break(shots[i - 1], shots[i], breaks)
+  }
+}
+
+spec fn is_break(before: Shot, after: Shot, breaks: [Break]) -> Bool {
+  step = breaks.get(before.broken) else return false
+  after.broken == before.broken + 1 and before.load == step.load and after.load == step.load
+}
+
+// The shots end just before the break with this number, which counts from 1.
+spec fn is_due(shots: [Shot], breaks: [Break], number: Int) -> Bool {
+  shot = shots.last() else return false
+  step = breaks.get(number - 1) else return false
+  shot.broken == number - 1 and shot.load == step.load
 }

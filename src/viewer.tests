@@ -1,0 +1,163 @@
+// Plays an animated SVG as a browser would, so that tests can look at what a student sees. It reads
+// only the picture's text, and calls nothing of the program's.
+import vectors { Vec3, vec2, vec3 }
+import ./frame { Point }
+
+// What one element draws at one moment. `text` is its words or its tooltip. `points` are a path's
+// corners, or else its one position. `origin` is where its groups have moved 0 0 to.
+pub data Mark {
+  tag: Text,
+  text: Text,
+  style: Map<Text, Text>,
+  opacity: F64,
+  stroke: Vec3<F64>,
+  origin: Point,
+  points: List<Point>,
+}
+
+pub fn Mark.has(self, name: Str, value: Str) -> Bool { @style.get(name) == value }
+
+// `times` are in shots, and `values` has the numbers that each time sets.
+data Animation { times: List<F64>, values: List<List<F64>>, is_discrete: Bool }
+
+// `style` is its attributes, and those that it inherits.
+data Element {
+  tag: Text,
+  text: Text,
+  parent: Size?,
+  style: Map<Text, Text>,
+  numbers: Map<Text, List<F64>>,
+  animations: Map<Text, Animation>,
+}
+
+pub type Viewer { elements: List<Element>, pub readonly shots: Size }
+
+const shots_per_second = 25.0
+
+pub fn Viewer.new(svg: Str) -> Viewer {
+  var elements = List<Element>(), open: Size? = none, shots = 0
+  for piece in svg.split('<').list()[1..] {
+    (inside, some(text)) = piece.cut('>') else panic("a tag isn't closed")
+    if inside.starts_with("/") {
+      open = elements[open else panic("no element is open")].parent
+      continue
+    }
+
+    tag = inside.cut(' ').0
+    own = attributes(inside)
+    if tag.starts_with("animate") {
+      shots = 1 + ((number(own["dur"].trim_suffix("s")) * shots_per_second).round().to_int() else 0)
+      edit target = elements[open else panic("nothing is animated")]
+      target.animations[own["attributeName"]] = animation(own, shots)
+      continue
+    }
+
+    var style = Map<Text, Text>(), numbers = Map<Text, List<F64>>()
+    if open is some(parent) {
+      style = elements[parent].style
+      if tag == "title" { elements[parent].text = text }
+    }
+
+    for name, value in own {
+      style[name] = value
+      numbers[name] = numbers_in(value)
+    }
+
+    elements.push(Element {
+      tag,
+      text: text.trim(),
+      parent: open,
+      style,
+      numbers,
+      animations: Map(),
+    })
+
+    if not inside.ends_with("/") { open = elements.size - 1 }
+  }
+
+  Viewer { elements, shots }
+}
+
+// Everything that can be seen in this shot, in the order that it's drawn. With none, it's what a
+// viewer that can't animate shows.
+pub fn Viewer.marks(self, shot: Int?) -> List<Mark> {
+  var marks = List<Mark?>()
+  for element in @elements { marks.push(element.mark(marks, shot)) }
+  marks.filter_map(mark => mark)
+}
+
+fn Element.mark(self, earlier: [Mark?], shot: Int?) -> Mark? {
+  var opacity = 1.0, stroke = vec3(0.0, 0.0, 0.0), origin = vec2(0.0, 0.0)
+  if @parent is some(parent) {
+    group = try earlier[parent]
+    (opacity, stroke, origin) = (group.opacity, group.stroke, group.origin)
+  }
+
+  if @value("opacity", shot) is [share] { opacity *= share }
+  if opacity == 0.0 { return none }
+  if @value("stroke", shot) is [red, green, blue] { stroke = vec3(red, green, blue) }
+  if @value("transform", shot) is [x, y, ..] { origin += vec2(x, y) }
+  place = if @tag == "path" { @value("d", shot) } else { @value("x", shot) + @value("y", shot) }
+  points = List.filled_by(place.size / 2, i => origin + vec2(place[2 * i], place[2 * i + 1]))
+  Mark { tag: @tag, text: @text, style: @style, opacity, stroke, origin, points }
+}
+
+fn Element.value(self, name: Str, shot: Int?) -> List<F64> {
+  if shot is some(now) and @animations.get(name) is some(moving) { return moving.at(F64(now)) }
+  @numbers.get(name) else []
+}
+
+fn Animation.at(self, time: F64) -> List<F64> {
+  key = @times.partition_point(start => start <= time) - 1
+  if @is_discrete or key == @times.size - 1 { return @values[key] }
+  part = (time - @times[key]) / (@times[key + 1] - @times[key])
+  (from, to) = (@values[key], @values[key + 1])
+  List.filled_by(from.size, i => from[i] + (to[i] - from[i]) * part)
+}
+
+fn animation(own: Map<Text, Text>, shots: Int) -> Animation {
+  Animation {
+    times: own["keyTimes"].split(';').map(time => (number(time) * F64(shots - 1)).round()),
+    values: own["values"].split(';').map(value => numbers_in(value)),
+    is_discrete: own.get("calcMode") == "discrete",
+  }
+}
+
+fn attributes(tag: Str) -> Map<Text, Text> {
+  var found = Map<Text, Text>(), rest = tag
+  while rest.cut('=') is (before, some(after)) {
+    (value, some(next)) = after[1..].cut_text(after[..1]) else panic("a quote isn't closed")
+    found[before.cut_last(' ').1 else panic("an attribute has no name")] = value
+    rest = next
+  }
+
+  found
+}
+
+const separators = ascii_set(" M()")
+
+// A color's three channels, or the numbers in any other value.
+fn numbers_in(value: Str) -> List<F64> {
+  if value.size == 7 and value.strip_prefix("#")?.parse_digits(16) is some(rgb) {
+    return [F64(rgb >> 16), F64((rgb >> 8) & 255), F64(rgb & 255)]
+  }
+
+  value.split_in(separators).filter_map(word => word.to_float())
+}
+
+fn number(word: Str) -> F64 { word.to_float() else panic("{word} isn't a number") }
+
+test "moves, colors and hides what's in a group" {
+  viewer = Viewer("""
+    <svg><g opacity='0' stroke='#000000' transform='translate(5 5)'>
+    <animate attributeName="opacity" calcMode="discrete" values="1;0" keyTimes="0;0.75" dur="0.16s"/>
+    <animate attributeName="stroke" values="#000000;#ff0040" keyTimes="0;1" dur="0.16s"/>
+    <path d="M0 0 1 1"><title>stick</title><animate attributeName="d" values="M0 0 1 1;M8 0 1 -7" keyTimes="0;1" dur="0.16s"/></path>
+    </g></svg>
+    """)
+  expect viewer.shots == 5
+  stick = viewer.marks(2).first_where(mark => mark.tag == "path") else panic("it's shown at first")
+  expect stick.text == "stick" and stick.stroke == vec3(127.5, 0.0, 32.0)
+  expect stick.points == [vec2(9.0, 5.0), vec2(6.0, 2.0)]
+  expect viewer.marks(3).size == 1 and viewer.marks(none).size == 1
+}

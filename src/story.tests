@@ -1,6 +1,8 @@
 // Rule 6, from the outside: plays the finished SVG, and compares each shot with the printed list.
+import vectors { Vec3, vec3 }
 import ./collapse
-import ./frame { Frame }
+import ./frame { Frame, Point }
+import ./model
 import ./picture
 import ./report
 import ./samples
@@ -12,6 +14,7 @@ data Screen {
   caption: Text,
   rows: List<List<Text>>,
   members: List<Mark>,
+  joints: List<Point>,
   marks: List<Mark>,
 }
 
@@ -27,11 +30,30 @@ fn Screen.new(take marks: List<Mark>) -> Screen {
   rows =
     cells.filter(cell => cell.opacity == 1.0).map(cell => cell.text).chunks(6).map(row => copy row)
   members = marks.filter(mark => mark.tag == "path" and mark.text.ends_with(" pushing"))
-  Screen { load: load.text, caption: caption.text, rows, members, marks }
+  joints = marks
+    .filter(mark => mark.tag == "circle" and mark.has("fill", "#111722"))
+    .map(mark => mark.origin)
+  Screen { load: load.text, caption: caption.text, rows, members, joints, marks }
 }
 
 fn Screen.weight(self) -> F64 {
   @load.cut(' ').0.to_float() else panic("the load isn't a number")
+}
+
+fn Screen.buckets(self) -> List<Point> {
+  @marks.filter(mark => mark.has("href", "#bucket")).map(mark => mark.origin)
+}
+
+fn Screen.paths(self, color: Str) -> List<Mark> {
+  @marks.filter(mark => mark.tag == "path" and mark.has("stroke", color))
+}
+
+// The picture leaves out shots and digits that move a point by less than a pixel.
+fn is_at(a: Point, b: Point) -> Bool { (a - b).length() < 1.0 }
+
+fn is_between(at: Point, from: Point, to: Point) -> Bool {
+  along = (at - from).dot(to - from) / (to - from).length_squared()
+  0.1 < along < 0.9 and is_at(at, from.mix(to, along))
 }
 
 // `printed` is the rows that the terminal shows, and `broken` is the member in each.
@@ -102,10 +124,104 @@ fn Showing.check_still(self) {
   expect @still.rows == @printed and @still.members.size == @frame.members.size
 }
 
+// Each member runs between its joints, colored by the model's force at the load that's shown.
+fn Showing.check_members(self) {
+  for count in 0..=@broken.size {
+    forces = if count == @broken.size {
+      List.filled(@frame.members.size, 0.0)
+    } else {
+      model.solve(@frame, @broken[..count]).forces else panic("it stands until the last break")
+    }
+
+    for screen in @screens.filter(screen => screen.rows.size == count) {
+      @check_members_in(screen, count, forces)
+    }
+
+    if count == 0 { @check_members_in(@still, 0, forces) }
+  }
+}
+
+fn Showing.check_members_in(self, screen: Screen, count: Size, forces: [F64]) {
+  usage = model.usage(@frame, forces, screen.weight())
+  for index, m in @left_after(count) {
+    (member, drawn) = (@frame.members[m], screen.members[index])
+    expect is_at(drawn.points[0], screen.joints[member.from])
+    expect is_at(drawn.points[1], screen.joints[member.to])
+    expect (drawn.stroke - color_for(forces[m], usage[m])).max_abs_component() < 3.0
+  }
+}
+
+// From pale at rest, to red when it's pulled to its limit and blue when it's pushed to it.
+fn color_for(force: F64, usage: F64) -> Vec3<F64> {
+  limit = if force > 0.0 { vec3(255.0, 64.0, 40.0) } else { vec3(24.0, 132.0, 255.0) }
+  vec3(226.0, 220.0, 204.0).mix(limit, min(usage, 1.0))
+}
+
+// Each break so far has its number where its member was, and a half hanging from each joint.
+fn Showing.check_remains(self) {
+  for screen in @screens {
+    @check_badges_in(screen)
+    halves = screen.paths("#8a7350")
+    expect halves.size == 2 * screen.rows.size
+    for index, m in @broken[..screen.rows.size] {
+      expect is_at(halves[2 * index].points[0], screen.joints[@frame.members[m].from])
+      expect is_at(halves[2 * index + 1].points[0], screen.joints[@frame.members[m].to])
+    }
+  }
+
+  @check_badges_in(@still)
+}
+
+fn Showing.check_badges_in(self, screen: Screen) {
+  badges = screen.marks.filter(mark => mark.tag == "text" and mark.has("fill", "#111722"))
+  expect badges.map(badge => badge.text) == screen.rows.map(row => row[0])
+  for index, badge in badges {
+    member = @frame.members[@broken[index]]
+    expect is_between(badge.origin, @still.joints[member.from], @still.joints[member.to])
+  }
+}
+
+// A star marks the middle of each member as it snaps, and is gone by the end.
+fn Showing.check_flashes(self) {
+  for index, m in @broken {
+    snap = @screens.first_where(screen => screen.rows.size > index) else panic("it never breaks")
+    star = snap.paths("#fff3b8").last() else panic("there's no flash")
+    member = @frame.members[m]
+    middle = snap.joints[member.from].mix(snap.joints[member.to], 0.5)
+    expect is_at(star.points[0].mix(star.points[10], 0.5), middle)
+  }
+
+  expect @screens[0].paths("#fff3b8").is_empty()
+  expect @screens[@screens.size - 1].paths("#fff3b8").is_empty()
+}
+
+// A bucket hangs from each loaded joint, and its sand rises in step with the load.
+fn Showing.check_buckets(self) {
+  all: List<Size> = List.filled_by(@frame.joints.size, j => j)
+  loaded = all.filter(j => @frame.joints[j].share > 0.0)
+  full = @screens[@screens.size - 1].weight()
+  for screen in @screens {
+    ropes = screen.paths("#aab6c8").filter(mark => mark.has("stroke-width", "1.5"))
+    buckets = screen.buckets()
+    expect ropes.size == loaded.size and buckets.size == loaded.size
+    for index, j in loaded {
+      expect is_at(ropes[index].points[0], screen.joints[j])
+      expect is_at(ropes[index].points[1], buckets[index])
+    }
+
+    depth = 98.0 - screen.paths("#f2c14e")[0].points[1].y
+    expect depth.is_near(if full > 0.0 { 60.0 * screen.weight() / full } else { 0.0 }, 0.5)
+  }
+}
+
 fn check_picture_of(frame: Frame) {
   showing = Showing(frame)
   showing.check_breaks()
   showing.check_still()
+  showing.check_members()
+  showing.check_remains()
+  showing.check_flashes()
+  showing.check_buckets()
 }
 
 test "the picture of a roof, a fan, a bridge or a rope tells the list's story" {
@@ -122,4 +238,13 @@ test "the picture of a roof, a fan, a bridge or a rope tells the list's story" {
 
 test "so does the picture of a random frame" (seed: u64) {
   check_picture_of(samples.random_frame(seed))
+}
+
+test "the legend's colors are the members'" {
+  marks = Showing(samples.roof()).still.marks
+  expect marks.filter(mark => mark.tag == "stop").map(stop => stop.style["stop-color"])
+    == ["#1884ff", "#e2dccc", "#ff4028"]
+  labels =
+    marks.filter(mark => mark.text.ends_with("to its limit")).sorted_by(mark => mark.points[0].x)
+  expect labels.map(label => label.text) == ["pushed to its limit", "pulled to its limit"]
 }

@@ -1,4 +1,5 @@
 // Rule 6, from the outside: plays the finished SVG, and compares each shot with the printed list.
+import random
 import vectors { Vec3, vec3 }
 import ./collapse
 import ./frame { Frame, Point }
@@ -214,7 +215,33 @@ fn Showing.check_buckets(self) {
   }
 }
 
-fn check_picture_of(frame: Frame) {
+fn Showing.last_snap(self) -> Screen {
+  @screens.first_where(screen => screen.rows.size == @broken.size) else panic("a break is missing")
+}
+
+// Until the last break, the frame only sags and shudders. After it, no member that's left gives
+// way.
+fn Showing.check_shape(self) {
+  start = @last_snap()
+  for screen in @screens {
+    if screen.rows.size < @broken.size {
+      for j, at in screen.joints { expect (at - @screens[0].joints[j]).length() < 50.0 }
+    } else {
+      for index, drawn in screen.members {
+        expect length_of(drawn).is_near(length_of(start.members[index]), 4.0)
+      }
+    }
+  }
+}
+
+fn length_of(line: Mark) -> F64 { (line.points[1] - line.points[0]).length() }
+
+// How many pixels lower the first bucket is at the end than at the last break.
+fn Showing.drop(self) -> F64 {
+  @screens[@screens.size - 1].buckets()[0].y - @last_snap().buckets()[0].y
+}
+
+fn checked_showing(frame: Frame) -> Showing {
   showing = Showing(frame)
   showing.check_breaks()
   showing.check_still()
@@ -222,22 +249,59 @@ fn check_picture_of(frame: Frame) {
   showing.check_remains()
   showing.check_flashes()
   showing.check_buckets()
+  showing.check_shape()
+  showing
 }
 
-test "the picture of a roof, a fan, a bridge or a rope tells the list's story" {
-  check_picture_of(
-    each(
-      samples.roof(),
-      samples.fan(500.0, 125.0, 400.0),
-      samples.fan(100.0, 125.0, 90.0),
-      samples.braced_bridge(4),
-      samples.fraying_rope(12),
-    )
+test "the picture of a roof, a bridge or a rope tells the list's story, and then it falls" {
+  frame = each(samples.roof(), samples.braced_bridge(4), samples.fraying_rope(12))
+
+  expect checked_showing(frame).drop() > 100.0
+}
+
+test "a weight that loses two of its three sticks swings down under the third" {
+  (fan, anchor) = each(
+    (samples.fan(500.0, 125.0, 400.0), 0),
+    (samples.fan(100.0, 125.0, 90.0), 0),
+    (samples.fan(80.0, 900.0, 500.0), 2),
   )
+
+  showing = checked_showing(fan)
+  lowest = showing.screens.max_by(screen => screen.joints[3].y) else panic("there are shots")
+  expect lowest.joints[3].x.is_near(lowest.joints[anchor].x, 10.0)
+  expect lowest.joints[3].y > showing.last_snap().joints[3].y + 50.0
 }
 
-test "so does the picture of a random frame" (seed: u64) {
-  check_picture_of(samples.random_frame(seed))
+test "a frame that never stands is shown whole, and then falls" {
+  tip = each("1 0", "0 1")
+  stick = samples.frame_of("joint A 0 0; joint B {tip}; support A pin; member A B 1 1; load B")
+  showing = checked_showing(stick)
+  expect showing.screens[20].joints == showing.screens[0].joints
+  expect showing.drop() > 100.0
+}
+
+// Sticks that are in line can catch a random frame at once, so it needn't drop.
+test "the picture of a random frame tells the list's story" (seed: u64) {
+  _ = checked_showing(samples.random_frame(seed))
+}
+
+fn uneven_bridge(seed: u64) -> Frame {
+  var rng = random.new(seed), bridge = samples.braced_bridge(4)
+  for edit member in bridge.members {
+    member.pull = 10.0 + 90.0 * rng.float()
+    member.push = 10.0 + 90.0 * rng.float()
+  }
+
+  bridge
+}
+
+// A bank may catch it on the way, but only when it has dropped three times as far as it could sag.
+test "a bridge comes down, whichever of its members break" (seed: u64) {
+  expect checked_showing(uneven_bridge(seed)).drop() > 50.0
+}
+
+test "a bridge that loses its roller lands on the bank" {
+  expect 80.0 < checked_showing(uneven_bridge(6914330396065178118)).drop() < 100.0
 }
 
 test "the legend's colors are the members'" {

@@ -36,6 +36,23 @@ fn write(path: Path?, text: Str) {
 }
 
 fn run(options: Options) {
+  // The list and the picture are both of the frame that was read, with all of its breaks.
+  claim before collapse.load_until_it_drops(loaded) {
+    last reading.read_frame(_) returned described and identical(loaded, described)
+  }
+
+  claim before report.text(listed, steps) {
+    last collapse.load_until_it_drops(loaded) returned found
+      and identical(listed, loaded)
+      and identical(steps, found)
+  }
+
+  claim before picture.svg(drawn, steps) {
+    last collapse.load_until_it_drops(loaded) returned found
+      and identical(drawn, loaded)
+      and identical(steps, found)
+  }
+
   check_input_is_kept(options)
   text = read_text(options.file)
   frame = reading.read_frame(text) catch e { fail Failure.bad_frame(e.describe()) }

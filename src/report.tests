@@ -1,4 +1,5 @@
 import ./collapse
+import ./model
 import ./samples
 
 fn text_for(frame: Frame) -> Text { text(frame, collapse.load_until_it_drops(frame)) }
@@ -22,6 +23,29 @@ test "a member that's pushed is crushed" {
     == [["1", "24 N", "C-B", "crushed", "20 N", "20 N"]]
 }
 
+// Whether a cell gives this many newtons, to four digits.
+fn shows(cell: Str, value: F64) -> Bool {
+  shown = cell.strip_suffix(" N")?.to_float() else return false
+  (shown - value).abs() <= 0.000501 * value
+}
+
+test "each row gives its break's load, and the model's force" (seed: u64) {
+  whole = samples.random_frame(seed)
+  breaks = collapse.load_until_it_drops(whole)
+  listed = rows(whole, breaks)
+  expect listed.size == breaks.size
+  for at, step in breaks {
+    [number, load, name, failure, force, strength] = listed[at] else panic("a row has six cells")
+    member = whole.members[step.member]
+    answer = model.solve(whole, breaks[..at].map(earlier => earlier.member))
+    pull = (answer.forces else panic("it stands until the last break"))[step.member] * step.load
+    expect number.to_int() == at + 1 and name == "{member.from}-{member.to}"
+    expect shows(load, step.load) and shows(force, pull.abs())
+    expect failure == if pull > 0.0 { "pulled apart" } else { "crushed" }
+    expect shows(strength, if pull > 0.0 { member.pull } else { member.push })
+  }
+}
+
 test "a frame that never stands has no list" {
   expect text(samples.roof(), [])
     == "Loaded until it drops\n\nThe frame can move freely from the start, so it holds no load.\n"
@@ -29,6 +53,12 @@ test "a frame that never stands has no list" {
 
 test "a title or a unit can't send codes to the terminal" {
   expect not text_for(Frame { ..samples.roof(), title: "\u{1b}[2J", unit: "\u{1b}c" }).has(27)
+}
+
+test "nor can a joint's name" {
+  var roof = samples.roof()
+  roof.joints[2].name = "\u{1b}[2J"
+  expect not text_for(roof).has(27)
 }
 
 expect [0.0, 0.000123456, 9.99999, 100.0, 253.04, 1200.0, 123456.7].map(value => figure(value))

@@ -133,6 +133,14 @@ test "a member that carries nothing doesn't break, however weak it is" {
     .starts_with("C-D at 894427190.99")
 }
 
+test "a weak member breaks under a ten-billionth of the load" {
+  expect story(frame_of("""
+    joint A 0 1; joint B 0 0; joint C 0 10000; support A pin; support C pin; load B
+    member A B 50 1 1000; member C B 1e-9 1 0.001
+    """))
+    == "C-B at 10, A-B at 50"
+}
+
 test "a tiny load still breaks a member that's weaker yet" {
   hooks = """
     joint A 0 1; joint B 0 0; joint C 1 1; joint D 1 0; load B 1e9; load D 1e-7

@@ -125,6 +125,13 @@ fn Showing.check_still(self) {
   expect @still.rows == @printed and @still.members.size == @frame.members.size
 }
 
+// The list names members by their joints, so each joint needs its own name beside it.
+fn Showing.check_names(self) {
+  labels = @still.marks.filter(mark => mark.has("paint-order", "stroke"))
+  expect labels.map(label => label.text) == @frame.joints.map(joint => joint.name)
+  expect labels.map(label => label.origin) == @still.joints
+}
+
 // Each member runs between its joints, colored by the model's force at the load that's shown.
 fn Showing.check_members(self) {
   for count in 0..=@broken.size {
@@ -182,14 +189,15 @@ fn Showing.check_badges_in(self, screen: Screen) {
   }
 }
 
-// A star marks the middle of each member as it snaps, and is gone by the end.
-fn Showing.check_flashes(self) {
+// As each member snaps, its halves lie along it and a star marks its middle. The stars don't stay.
+fn Showing.check_snaps(self) {
   for index, m in @broken {
     snap = @screens.first_where(screen => screen.rows.size > index) else panic("it never breaks")
     star = snap.paths("#fff3b8").last() else panic("there's no flash")
     member = @frame.members[m]
-    middle = snap.joints[member.from].mix(snap.joints[member.to], 0.5)
-    expect is_at(star.points[0].mix(star.points[10], 0.5), middle)
+    (from, to) = (snap.joints[member.from], snap.joints[member.to])
+    expect is_at(star.points[0].mix(star.points[10], 0.5), from.mix(to, 0.5))
+    for half in snap.paths("#8a7350").last_items(2) { expect is_between(half.points[1], from, to) }
   }
 
   expect @screens[0].paths("#fff3b8").is_empty()
@@ -245,9 +253,10 @@ fn checked_showing(frame: Frame) -> Showing {
   showing = Showing(frame)
   showing.check_breaks()
   showing.check_still()
+  showing.check_names()
   showing.check_members()
   showing.check_remains()
-  showing.check_flashes()
+  showing.check_snaps()
   showing.check_buckets()
   showing.check_shape()
   showing

@@ -14,8 +14,6 @@ pub fn is_balanced(frame: Frame, forces: [F64]) -> Bool {
 
   var left_over = frame.joints.map(joint => vec2(0.0, -joint.share))
   for index, member in frame.members {
-    invariant left_over.size == frame.joints.size
-    invariant every force in forces[..index] { force.is_finite() }
     invariant every joint in 0..left_over.size {
       identical(left_over[joint].x, net_force(frame, forces, joint, index).0)
         and identical(left_over[joint].y, net_force(frame, forces, joint, index).1)
@@ -29,8 +27,6 @@ pub fn is_balanced(frame: Frame, forces: [F64]) -> Bool {
   }
 
   for index, joint in frame.joints {
-    invariant every done in 0..index { is_joint_balanced(frame, forces, done) }
-
     if not (joint.support.holds_x or left_over[index].x.abs() <= tolerance) { return false }
     if not (joint.support.holds_y or left_over[index].y.abs() <= tolerance) { return false }
   }

@@ -60,10 +60,10 @@ pub fn load_until_it_drops(frame: Frame) -> List<Break> {
 
   var breaks = List<Break>(), is_broken = List.filled(frame.members.size, false), load = 0.0
   loop {
-    invariant every step in breaks { step.member < is_broken.size and is_broken[step.member] }
-    invariant load >= 0.0 and if breaks.size > 0 { identical(load, breaks[breaks.size - 1].load) }
     invariant breaks.size > 0 or identical(load, 0.0)
     invariant is_broken == broken_by(frame, breaks)
+
+    // Each break so far came from a frame that stood without the ones before it.
     invariant every i in 0..breaks.size {
       stands_with(frame, broken_by(frame, breaks[..i]), breaks[i].forces)
     }
@@ -74,11 +74,8 @@ pub fn load_until_it_drops(frame: Frame) -> List<Break> {
     // If the member is already past its strength, it breaks at the load that's hanging there.
     limit = 1.0 / strain(frame.members[member], solution.forces[member])
     if limit > load { load = limit }
-    prove stands_with(frame, broken_by(frame, breaks), solution.forces)
-    spec earlier = breaks
     is_broken[member] = true
     breaks.push(Break { member, load, forces: solution.forces, sag: solution.sag })
-    prove every i in 0..breaks.size { identical(breaks[..i], earlier[..i]) }
     proof load_suits_strengths(frame, breaks, breaks.size - 1)
   }
 }

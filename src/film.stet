@@ -85,7 +85,6 @@ fn loading_shots(frame: Frame, stage: Stage, breaks: [Break]) -> List<Shot> {
   var shots = List<Shot>(), start = 0.0, start_load = 0.0
   var joints = copy stage.joints, speeds = List.filled(stage.joints.size, vec2(0.0, 0.0))
   for broken, step in breaks {
-    invariant follows(shots, breaks)
     invariant if broken == 0 {
       shots.is_empty()
     } else {

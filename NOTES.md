@@ -9,7 +9,8 @@
 - **Should a frame that would catch itself be loaded further?** A V that loses one arm swings down
   and hangs from the other. The test ends when it starts to move, and nothing more breaks in the
   fall, so the animation may end with the frame still hanging. Likewise, a straight line of sticks
-  that's loaded across counts as falling, though it hardly moves.
+  that's loaded across, or that's pushed along its length and could kink, counts as falling, though
+  it may hardly move.
 - **What is "strain"?** The spec gives members strengths but no elasticity, so strain is a member's
   force as a share of its strength in that direction. The most overloaded member has the most.
 

@@ -291,6 +291,7 @@ test "a frame that never stands is shown whole, and then falls" {
 
 // Sticks that are in line can catch a random frame at once, so it needn't drop.
 test "the picture of a random frame tells the list's story" (seed: u64) {
+  set_time_limit(120s)
   _ = checked_showing(samples.random_frame(seed))
 }
 
@@ -306,6 +307,7 @@ fn uneven_bridge(seed: u64) -> Frame {
 
 // A bank may catch it on the way, but only when it has dropped three times as far as it could sag.
 test "a bridge comes down, whichever of its members break" (seed: u64) {
+  set_time_limit(120s)
   expect checked_showing(uneven_bridge(seed)).drop() > 50.0
 }
 

@@ -46,3 +46,28 @@ test "members keep their lengths, pins hold, and nothing goes through the floor"
     }
   }
 }
+
+// The least height, in pixels down the picture, that the first bucket reaches in the fall.
+fn top_of_bucket(whole: Frame) -> F64 {
+  var falling = fall_of(whole), top = falling.buckets()[0].y
+  for _ in 0..150 {
+    falling.advance(0.04)
+    top = min(top, falling.buckets()[0].y)
+  }
+
+  top
+}
+
+test "a roof whose tie breaks spreads past the picture's edge, and isn't thrown back up" {
+  var roof = samples.roof()
+  roof.members[0].pull = 1.0
+  expect top_of_bucket(roof) > fall_of(roof).buckets()[0].y - 2.0
+}
+
+test "a roller that's straight under a pin doesn't fling the bucket" {
+  bracket = frame_of("""
+    joint A 0 0; joint B 3 0; joint C 3 -2; support B pin; support C roller; load A
+    member A B 1 1; member A C 1 1; member B C 1 1
+    """)
+  expect top_of_bucket(bracket) > fall_of(bracket).buckets()[0].y - 2.0
+}

@@ -71,3 +71,45 @@ test "a roller that's straight under a pin doesn't fling the bucket" {
     """)
   expect top_of_bucket(bracket) > fall_of(bracket).buckets()[0].y - 2.0
 }
+
+// How high the center of weight could rise on all of the frame's speed, in pixels up the picture.
+fn Fall.energy(self) -> F64 {
+  var total = 0.0, total_mass = 0.0
+  for index, body in @bodies {
+    mass = if index < @joint_count { 1.0 } else { 1.0 / body.lightness.x }
+    speed = (body.at - body.before).length() * steps_per_second
+    total += mass * (speed * speed / (2.0 * gravity) - body.at.y)
+    total_mass += mass
+  }
+
+  total / total_mass
+}
+
+// The members are slightly springy, so they can give back a little.
+fn check_only_loses_energy(whole: Frame) {
+  var falling = fall_of(whole), least = falling.energy()
+  for _ in 0..150 {
+    falling.advance(0.04)
+    expect falling.energy() < least + 2.0
+    least = min(least, falling.energy())
+  }
+}
+
+fn widened(take whole: Frame, times: F64) -> Frame {
+  for edit joint in whole.joints { joint.at.x *= times }
+  whole
+}
+
+test "nothing but its weight drives a falling frame" (seed: u64) {
+  set_time_limit(120s)
+  times = each(0.2, 1.0, 3.0, 20.0)
+  check_only_loses_energy(widened(samples.random_frame(seed), times))
+  check_only_loses_energy(widened(samples.flimsy_frame(seed), times))
+}
+
+test "nothing but its weight drives a roof, whatever its pitch and whichever member breaks" {
+  var roof = widened(samples.roof(), each(-4.0, -1.0, -0.5, 0.5, 1.0, 4.0))
+  edit weakest = roof.members[each(0..3)]
+  (weakest.pull, weakest.push) = (1.0, 1.0)
+  check_only_loses_energy(roof)
+}

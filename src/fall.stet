@@ -72,13 +72,13 @@ pub fn Fall.new(frame: Frame, stage: Stage, joints: [Point], broken: Set<Size>) 
 
   rails = stage.mounts
     .filter(mount => frame.joints[mount.joint].support is not :pin)
-    .map(mount => Rail { joint: mount.joint, block: mount.block })
+    .map(mount => Rail { joint: mount.joint, block: mount.block.continued() })
 
   // Any other block is behind the frame, which falls past it.
   var banks = List<Block>()
   for mount in stage.mounts {
     if mount.block.is_bank() and not bodies.any(body => mount.block.has(body.at)) {
-      _ = banks.push_unique(mount.block)
+      _ = banks.push_unique(mount.block.continued())
     }
   }
 
@@ -141,7 +141,7 @@ fn Body.leave_if_off(edit self, block: Block) {
 // Leaves by the nearest of the bank's top and sides.
 fn Body.keep_out_of(edit self, bank: Block) {
   if not bank.has(@at) { return }
-  side = if bank.low.x == 0.0 { bank.high.x } else { bank.low.x }
+  side = if @at.x - bank.low.x < bank.high.x - @at.x { bank.low.x } else { bank.high.x }
   if @at.y - bank.low.y < (@at.x - side).abs() { @land(bank.low.y) } else { @at.x = side }
 }
 

@@ -21,6 +21,14 @@ pub fn Block.has(self, at: Point) -> Bool { @low.x < at.x < @high.x and @low.y <
 
 pub fn Block.is_bank(self) -> Bool { @low.x == 0.0 or @high.x == width }
 
+// A bank doesn't end at the picture's edge, so nothing can fall off it there, or get in behind it.
+pub fn Block.continued(self) -> Block {
+  Block {
+    low: vec2(if @low.x == 0.0 { -F64.infinity() } else { @low.x }, @low.y),
+    high: vec2(if @high.x == width { F64.infinity() } else { @high.x }, @high.y),
+  }
+}
+
 // `toward` is the direction from the joint to its block.
 pub data Mount { joint: Size, toward: Point, block: Block }
 pub data Bucket { joint: Size, height: F64 }

@@ -15,6 +15,10 @@ const steps_per_second = 8000.0
 const air_drag = 0.45
 const ground_drag = 12.0
 
+// A link gives this much by itself, where a joint gives 1. Without that, a link that the supports
+// leave almost no way to change its length would fling its ends.
+const own_give = 0.01
+
 // Each joint starts with about this speed, or a pole that's exactly upright would never topple.
 const nudge = 20.0
 
@@ -118,12 +122,9 @@ fn pull_together(edit bodies: [Body], link: Link) {
   length = span.length()
   if length == 0.0 or (link.can_slacken and length < link.length) { return }
 
-  // Where the supports leave a link almost no way to change its length, trying would fling its
-  // ends.
   along = span / length
   give = (from.lightness + to.lightness).dot(along * along)
-  if give < 1e-4 { return }
-  pull = along * ((length - link.length) / give)
+  pull = along * ((length - link.length) / (give + own_give))
   bodies[link.from].at += pull * from.lightness
   bodies[link.to].at -= pull * to.lightness
 }

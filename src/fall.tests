@@ -85,13 +85,13 @@ fn Fall.energy(self) -> F64 {
   total / total_mass
 }
 
-// The members are slightly springy, so they can give back a little.
-fn check_only_loses_energy(whole: Frame) {
-  var falling = fall_of(whole), least = falling.energy()
+// It may bounce, since the members are slightly springy, but never with more than it began with.
+fn check_gains_no_energy(whole: Frame) {
+  var falling = fall_of(whole)
+  at_first = falling.energy()
   for _ in 0..150 {
     falling.advance(0.04)
-    expect falling.energy() < least + 2.0
-    least = min(least, falling.energy())
+    expect falling.energy() < at_first + 0.5
   }
 }
 
@@ -103,13 +103,21 @@ fn widened(take whole: Frame, times: F64) -> Frame {
 test "nothing but its weight drives a falling frame" (seed: u64) {
   set_time_limit(120s)
   times = each(0.2, 1.0, 3.0, 20.0)
-  check_only_loses_energy(widened(samples.random_frame(seed), times))
-  check_only_loses_energy(widened(samples.flimsy_frame(seed), times))
+  check_gains_no_energy(widened(samples.random_frame(seed), times))
+  check_gains_no_energy(widened(samples.flimsy_frame(seed), times))
 }
 
 test "nothing but its weight drives a roof, whatever its pitch and whichever member breaks" {
   var roof = widened(samples.roof(), each(-4.0, -1.0, -0.5, 0.5, 1.0, 4.0))
   edit weakest = roof.members[each(0..3)]
   (weakest.pull, weakest.push) = (1.0, 1.0)
-  check_only_loses_energy(roof)
+  check_gains_no_energy(roof)
+}
+
+test "nothing but its weight drives a roller or a slider that one stick all but locks" {
+  (place, kind) = each(("0 -2", "roller"), ("0 2", "roller"), ("2 0", "slider"), ("-2 0", "slider"))
+  check_gains_no_energy(frame_of("""
+    joint P 0 0; joint S {place}; joint W {each("-3 1", "1 -1", "5 3")}; load W
+    support P pin; support S {kind}; member P S 1 1; member P W 1 1; member S W 1 1
+    """))
 }

@@ -315,6 +315,27 @@ test "a bridge that loses its roller lands on the bank" {
   expect 80.0 < checked_showing(uneven_bridge(6914330396065178118)).drop() < 100.0
 }
 
+// A stiff deck on parallel posts that lean to the right. It folds when its one brace breaks, but
+// only because the posts are all of one length.
+fn trestle(posts: Int, lean: Int) -> Frame {
+  var text = ""
+  for i in 0..posts {
+    text += "joint g{i} {4 * i} 0; support g{i} pin; joint d{i} {4 * i + lean} 3; member g{i} d{i} 99 99; "
+  }
+
+  for i in 1..posts {
+    text += "joint t{i} {4 * i + lean - 2} 5; member d{i - 1} d{i} 500 500; "
+    text += "member d{i - 1} t{i} 500 500; member t{i} d{i} 500 500; "
+    if i > 1 { text += "member t{i - 1} t{i} 500 500; " }
+  }
+
+  samples.frame_of("{text}member d0 g1 5 5; load d1")
+}
+
+test "a deck on three leaning posts folds when its brace breaks" {
+  expect checked_showing(trestle(3, 1)).drop() > 100.0
+}
+
 test "the legend's colors are the members'" {
   marks = Showing(samples.roof()).still.marks
   expect marks.filter(mark => mark.tag == "stop").map(stop => stop.style["stop-color"])

@@ -36,6 +36,18 @@ test "a loaded roof sags, with its tie pulled and its rafters pushed" {
   expect 10.0 < peak.joints[2].y - placed.joints[2].y < 17.0
 }
 
+test "the sag is only for show, so it doesn't change where a frame comes to rest" (seed: u64) {
+  whole = samples.random_frame(seed)
+  breaks = collapse.load_until_it_drops(whole)
+  bulging = breaks.map(step => Break { ..step, sag: step.sag.map(sag => -sag) })
+  (shots, others) = (shoot(whole, Stage(whole), breaks), shoot(whole, Stage(whole), bulging))
+
+  // A frame that's caught at once may keep its sag, and its last shudder.
+  for j, at in shots[shots.size - 1].joints {
+    expect (at - others[others.size - 1].joints[j]).length() < 50.0
+  }
+}
+
 test "hundreds of breaks still make a short film" {
   rope =
     frame_of("joint A 0 1; joint B 0 0; support A pin; load B" + "; member A B 1 1".repeat(300))

@@ -332,8 +332,8 @@ fn trestle(posts: Int, lean: Int) -> Frame {
   samples.frame_of("{text}member d0 g1 5 5; load d1")
 }
 
-test "a deck on three leaning posts folds when its brace breaks" {
-  expect checked_showing(trestle(3, 1)).drop() > 100.0
+test "a deck on leaning posts folds when its brace breaks, however many there are" {
+  expect checked_showing(trestle(each(2..=5), each(1, 3))).drop() > 100.0
 }
 
 test "the legend's colors are the members'" {

@@ -46,6 +46,8 @@
   finer.
 - The film lasts under half a minute, unless there are hundreds of breaks. Each is always shown by
   itself, at its load, for at least a 25th of a second.
-- The picture exaggerates sag. A loose part that carries nothing stays where it was until the fall.
-- In the fall, a roller or a slider drops once it runs off its block.
+- The picture exaggerates sag. That fades as the frame falls, and never changes how it falls. A loose
+  part that carries nothing stays where it was until the fall.
+- In the fall, a roller or a slider drops once it runs off its block. A bank goes on past the
+  picture's edge, and a part of the frame may roll or swing out of view.
 - The same description always gives the same picture.

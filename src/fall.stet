@@ -43,8 +43,10 @@ pub type Fall {
   floor: F64,
 }
 
-// Starts from `joints`, with the members that aren't `broken`.
-pub fn Fall.new(frame: Frame, stage: Stage, joints: [Point], broken: Set<Size>) -> Fall {
+// Starts from the frame's true shape, with the members that aren't `broken`. Lengths that were
+// taken from its exaggerated sag could jam a frame that's free to fold.
+pub fn Fall.new(frame: Frame, stage: Stage, broken: Set<Size>) -> Fall {
+  joints = stage.joints
   var rng = random.new(1), bodies = List<Body>(), links = List<Link>()
   for index, joint in frame.joints {
     lightness = vec2(

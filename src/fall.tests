@@ -2,9 +2,8 @@ import ./collapse
 import ./samples { frame_of }
 
 fn fall_of(whole: Frame) -> Fall {
-  placed = Stage(whole)
   broken = collapse.load_until_it_drops(whole).map(step => step.member)
-  Fall(whole, placed, placed.joints, Set.of(broken))
+  Fall(whole, Stage(whole), Set.of(broken))
 }
 
 fn after_falling(whole: Frame) -> Fall {

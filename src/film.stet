@@ -19,6 +19,9 @@ const falling_shots = 150
 // Real sag is too small to see, so it's scaled until the largest is this many pixels.
 const largest_sag = 16.0
 
+// In the fall, the sag fades away as the frame moves this many pixels.
+const sag_fades_over = 64.0
+
 // The first `broken` of the breaks have happened. `strains` is negative for a push.
 pub data Shot {
   load: F64,
@@ -33,7 +36,7 @@ pub fn shoot(frame: Frame, stage: Stage, breaks: [Break]) -> List<Shot> {
   claim result.last() is some(last) and last.broken == breaks.size
 
   // What falls is the frame without the members that broke, and with all the others.
-  claim before Fall.new(_, _, _, missing) {
+  claim before Fall.new(_, _, missing) {
     every member: Size {
       missing.has(member) == breaks.any(step => step.member == member)
     }
@@ -50,7 +53,7 @@ pub fn shoot(frame: Frame, stage: Stage, breaks: [Break]) -> List<Shot> {
     shots.grow_by(held_shots, held)
   }
 
-  var fall = Fall(frame, stage, joints, Set.of(breaks.map(step => step.member)))
+  var fall = Fall(frame, stage, Set.of(breaks.map(step => step.member))), furthest = 0.0
   for fallen in 0..falling_shots {
     invariant follows(shots, breaks)
     invariant if fallen > 0 {
@@ -60,18 +63,29 @@ pub fn shoot(frame: Frame, stage: Stage, breaks: [Break]) -> List<Shot> {
     invariant fallen > 0 or breaks.size == 0 or is_due(shots, breaks, breaks.size)
     invariant breaks.size > 0 or (shots.size > 0 and shots[shots.size - 1].broken == 0)
 
+    furthest = max(furthest, furthest_move(stage.joints, fall.joints()))
+    sag_left = max(1.0 - furthest / sag_fades_over, 0.0)
+    sags = List.filled_by(joints.size, j => (joints[j] - stage.joints[j]) * sag_left)
     shots.push(Shot {
       load,
       broken: breaks.size,
       strains,
-      joints: fall.joints(),
-      buckets: fall.buckets(),
+      joints: shifted(fall.joints(), sags),
+      buckets: shifted(fall.buckets(), stage.buckets.map(bucket => sags[bucket.joint])),
     })
 
     fall.advance(1.0 / shots_per_second)
   }
 
   shots
+}
+
+fn furthest_move(from: [Point], to: [Point]) -> F64 {
+  List.filled_by(from.size, i => (to[i] - from[i]).length()).max() else panic("a frame has joints")
+}
+
+fn shifted(points: [Point], shifts: [Point]) -> List<Point> {
+  List.filled_by(points.size, i => points[i] + shifts[i])
 }
 
 fn loading_shots(frame: Frame, stage: Stage, breaks: [Break]) -> List<Shot> {

@@ -228,16 +228,21 @@ fn Showing.last_snap(self) -> Screen {
 }
 
 // Until the last break, the frame only sags and shudders. After it, no member that's left gives
-// way.
+// way. Each only goes back from its sagged length to its true one, by the time the frame is well on
+// its way down.
 fn Showing.check_shape(self) {
-  start = @last_snap()
+  (whole, start) = (@screens[0], @last_snap())
   for screen in @screens {
+    moves = List.filled_by(whole.joints.size, j => (screen.joints[j] - whole.joints[j]).length())
     if screen.rows.size < @broken.size {
-      for j, at in screen.joints { expect (at - @screens[0].joints[j]).length() < 50.0 }
-    } else {
-      for index, drawn in screen.members {
-        expect length_of(drawn).is_near(length_of(start.members[index]), 4.0)
-      }
+      for move in moves { expect move < 50.0 }
+      continue
+    }
+
+    for index, m in @left_after(@broken.size) {
+      (drawn, real) = (length_of(screen.members[index]), length_of(whole.members[m]))
+      sagged = if moves.any(move => move > 100.0) { real } else { length_of(start.members[index]) }
+      expect min(real, sagged) - 4.0 <= drawn <= max(real, sagged) + 4.0
     }
   }
 }
@@ -312,7 +317,7 @@ test "a bridge comes down, whichever of its members break" (seed: u64) {
 }
 
 test "a bridge that loses its roller lands on the bank" {
-  expect 80.0 < checked_showing(uneven_bridge(6914330396065178118)).drop() < 100.0
+  expect 70.0 < checked_showing(uneven_bridge(6914330396065178118)).drop() < 90.0
 }
 
 // A stiff deck on parallel posts that lean to the right. It folds when its one brace breaks, but

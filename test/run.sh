@@ -25,5 +25,12 @@ expect_text out 'falls at 50 N'
 expect_exit 2 "$PROGRAM" missing
 expect_text err 'no such file or folder'
 
+cp hook kept
+expect_exit 2 "$PROGRAM" -o hook < hook
+cmp hook kept
+
+ln -s loop loop
+expect_exit 3 "$PROGRAM" hook -o loop
+
 expect_exit 0 "$PROGRAM" --help
 expect_text out usage

@@ -25,12 +25,28 @@ expect_text out 'falls at 50 N'
 expect_exit 2 "$PROGRAM" missing
 expect_text err 'no such file or folder'
 
-cp hook kept
-expect_exit 2 "$PROGRAM" -o hook < hook
-cmp hook kept
+# However the description arrives, and whatever it's called, the picture never takes its place.
+by_name() { "$PROGRAM" "$1" -o "$2"; }
+by_redirect() { "$PROGRAM" -o "$2" < "$1"; }
+by_pipe() { cat "$1" | "$PROGRAM" -o "$2"; }
 
+cp hook kept
+ln -s hook soft
+ln hook hard
 ln -s loop loop
-expect_exit 3 "$PROGRAM" hook -o loop
+for way in by_name by_redirect by_pipe; do
+  for input in hook soft hard; do
+    for output in hook ./hook soft hard; do
+      expect_exit 2 $way $input $output
+      expect_text err 'would overwrite'
+      cmp $output kept
+    done
+  done
+
+  for output in loop . hook/picture missing/picture "$(printf %0300d 0)"; do
+    expect_exit 3 $way hook "$output"
+  done
+done
 
 expect_exit 0 "$PROGRAM" --help
 expect_text out usage

@@ -50,4 +50,6 @@
   part that carries nothing stays where it was until the fall.
 - In the fall, a roller or a slider drops once it runs off its block. A bank goes on past the
   picture's edge, and a part of the frame may roll or swing out of view.
+- The picture is never saved over a file that holds the description, or an exact copy of it. That
+  exits with 2.
 - The same description always gives the same picture.

@@ -22,11 +22,16 @@ fn read_text(file: cli.File?) -> Text {
   bytes.into_text() else fail Failure.bad_frame("the description isn't UTF-8 text")
 }
 
-fn check_input_is_kept(options: Options) {
-  input = options.file?.path() else return
-  output = options.svg?.path() else return
-  is_same = io.is_same_file(input, output) catch e { fail Failure.bad_file("{e}") }
-  if is_same {
+fn has_contents(path: Path, text: Str) -> Bool {
+  found = io.stat(path) else return false
+  found.kind is :file and found.size == text.size and io.read(path) == text.bytes
+}
+
+// This goes by what's in the file, since a description from standard input has no name to compare.
+fn check_description_is_kept(output: Path?, description: Str) {
+  path = output else return
+  is_description = has_contents(path, description) catch e { fail Failure.write_failed("{e}") }
+  if is_description {
     fail Failure.bad_file("the picture would overwrite the frame's description")
   }
 }
@@ -53,9 +58,9 @@ fn run(options: Options) {
       and identical(steps, found)
   }
 
-  check_input_is_kept(options)
   text = read_text(options.file)
   frame = reading.read_frame(text) catch e { fail Failure.bad_frame(e.describe()) }
+  check_description_is_kept(options.svg?.path(), text)
   breaks = collapse.load_until_it_drops(frame) catch _ {
     fail Failure.bad_frame("the frame's forces can't be worked out accurately enough to balance")
   }

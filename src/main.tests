@@ -71,8 +71,17 @@ test "a run that fails leaves the files as they were" with scenarios {
       stderr: "drops: the picture would overwrite the frame's description\n",
     }
 
+    expect run_command("-o hook", input: hook) == run_command("hook -o hook")
     expect run_command("-o hook", input: "nonsense").exit_code == 1
     expect run_command("hook -o missing/hook.svg").exit_code == 3
     expect read_file("hook") == hook
+  })
+}
+
+test "the picture replaces any other file, even one of the description's size" with scenarios {
+  with_tool(() => {
+    write_file("hook.svg", hook.replace("Hook", "Look"))
+    expect run_command("hook -o hook.svg") == CommandResult { stdout: hook_report }
+    expect read_file("hook.svg") == run_command("hook -o -").stdout
   })
 }

@@ -23,6 +23,15 @@ test "a member that's pushed is crushed" {
     == [["1", "24 N", "C-B", "crushed", "20 N", "20 N"]]
 }
 
+test "a member that breaks at its strength shows a force that's the same" {
+  roof = samples.frame_of("""
+    joint A 0 0; joint B 8 0; joint C 4 11; support A pin; support B roller; load C
+    member A B 1e5 1e5; member A C 1 1000.5; member B C 1 1e5
+    """)
+  expect rows(roof, collapse.load_until_it_drops(roof))
+    == [["1", "1881 N", "A-C", "crushed", "1001 N", "1001 N"]]
+}
+
 // Whether a cell gives this many newtons, to four digits.
 fn shows(cell: Str, value: F64) -> Bool {
   shown = cell.strip_suffix(" N")?.to_float() else return false

@@ -1,3 +1,4 @@
+import random
 import ./collapse
 import ./model
 import ./samples
@@ -53,6 +54,35 @@ test "each row gives its break's load, and the model's force" (seed: u64) {
     expect failure == if pull > 0.0 { "pulled apart" } else { "crushed" }
     expect shows(strength, if pull > 0.0 { member.pull } else { member.push })
   }
+}
+
+test "no force is shown under its strength, or over it if the load rose" (seed: u64) {
+  var whole = samples.random_frame(seed)
+
+  // Each of these strengths is halfway between two figures.
+  extra = each(0.005, 100.25, 1000.5, 123456.5)
+  for edit member in whole.members {
+    (member.pull, member.push) = (member.pull + extra, member.push + extra)
+  }
+
+  var before = "0 N"
+  for row in rows(whole, collapse.load_until_it_drops(whole)) {
+    expect newtons(row[4]) >= newtons(row[5])
+    if row[1] != before { expect row[4] == row[5] }
+    before = row[1]
+  }
+}
+
+fn newtons(cell: Str) -> F64 {
+  cell.trim_suffix(" N").to_float() else panic("{cell} isn't a force")
+}
+
+test "a figure that's halfway rounds up, on whichever side of it the solver comes out" (seed: u64) {
+  var rng = random.new(seed)
+  digits = rng.between(1000, 9999)
+  exponent = each(-12..=0)
+  halfway = F64.from_decimal(10 * digits + 5, exponent - 1) * (1.0 + each(-1e-12, 0.0, 1e-12))
+  expect figure(halfway).to_float() == F64.from_decimal(digits + 1, exponent)
 }
 
 test "a frame that never stands has no list" {

@@ -43,7 +43,7 @@
   on a pin or a roller, which wouldn't test the frame.
 - Two members may join the same joints. Members that cross without a joint don't touch.
 - Loads and forces are shown to four significant digits, or to the nearest whole number if that's
-  finer.
+  finer. A half rounds up.
 - The film lasts under half a minute, unless there are hundreds of breaks. Each is always shown by
   itself, at its load, for at least a 25th of a second.
 - The picture exaggerates sag. That fades as the frame falls, and never changes how it falls. A loose

@@ -52,7 +52,10 @@ pub fn amount(frame: Frame, value: F64) -> Text { "{figure(value)} {frame.unit}"
 // Rounds to four significant digits, but never to more than a whole number.
 pub fn figure(value: F64) -> Text {
   places = (3.0 - value.log10().floor()).to_int_clamped(0, 100)
-  digits = value.to_fixed(places)
+
+  // Dropping the solver's last digits first keeps equal values on the same side of a half.
+  scale = 10.0.powi(places)
+  digits = ((value * scale).round_to(5).round() / scale).to_fixed(places)
   if places == 0 { return digits }
   var end = digits.size
   while digits[end - 1] == '0' { end -= 1 }

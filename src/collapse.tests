@@ -34,6 +34,15 @@ test "a tie goes to the member that's listed first" {
   expect story(frame_of("{roof}; member B C 9 5; member A C 9 5")) == "B-C at 8"
 }
 
+test "a tie goes to the first member, however far from 0 0 the frame is drawn" {
+  roof = """
+    joint A 100000000.1 0; joint B 100000000.7 0; joint C 100000000.4 0.4
+    support A pin; support B pin; load C
+    """
+  expect story(frame_of("{roof}; member A C 9 5; member B C 9 5")) == "A-C at 8"
+  expect story(frame_of("{roof}; member B C 9 5; member A C 9 5")) == "B-C at 8"
+}
+
 test "a near tie isn't a tie" {
   expect story(samples.fan(900.0, 125.0, 79.99999)).starts_with("R-W")
 }

@@ -106,6 +106,39 @@ test "neither the units nor where the frame is drawn changes the story" (seed: u
   expect story(moved) == story(original)
 }
 
+// Describes a frame on a whole-number grid afresh, at 0.07 of its size, and moved by these
+// hundredths.
+fn redrawn(frame: Frame, right: Int, up: Int) -> Frame {
+  var text = ""
+  for joint in frame.joints {
+    (x, y) = (
+      joint.at.x.to_int() else panic("it's off the grid"),
+      joint.at.y.to_int() else panic("it's off the grid"),
+    )
+    text += "joint {joint.name} {7 * x + right}e-2 {7 * y + up}e-2; "
+    if joint.support is not :free { text += "support {joint.name} {joint.support.name}; " }
+    if joint.share > 0.0 { text += "load {joint.name} {joint.share}; " }
+  }
+
+  for member in frame.members {
+    (from, to) = (frame.joints[member.from].name, frame.joints[member.to].name)
+    text += "member {from} {to} {member.pull} {member.push} {member.stiffness}; "
+  }
+
+  frame_of(text)
+}
+
+type Hundredths = Int where -99_999_999_000 <= it <= 99_999_999_000
+
+test "a description tells the same story anywhere that it may be drawn" (
+  seed: u64,
+  right: Hundredths,
+  up: Hundredths,
+) {
+  original = each(samples.random_frame(seed), samples.flimsy_frame(seed), samples.braced_bridge(4))
+  expect story(redrawn(original, right, up)) == story(original)
+}
+
 test "finds the mechanism in a frame whose joints are almost in line" {
   crooked = frame_of("""
     joint 0,0 6.341733214159261e-05 -8.488303559474577e-05

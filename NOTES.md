@@ -35,8 +35,8 @@
 - A frame that can swing falls if it's off balance by more than about a millionth of its lightest
   load, or if the load pulls it back by less than a millionth of what its members' forces could. In
   judging that, a force under a billionth of the load is ignored.
-- Positions are kept to about 16 digits. A frame that's drawn millions of times its own size from
-  0 0 is therefore slightly crooked, which can settle a tie or bend a straight line.
+- A position is kept to 15 digits or more. Within that, it doesn't matter how far from 0 0 the frame
+  is drawn.
 - Positions run from -1e9 to 1e9, strengths and shares from 1e-9 to 1e9, and stiffness from 0.001 to
   1000. A member has to be longer than 1e-9, and than a millionth of the frame.
 - A frame needs a support, a member and a load. A joint with no members is refused, and so is a load

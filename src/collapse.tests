@@ -99,11 +99,17 @@ test "agrees with the model on frames that take many breaks to fall" {
   expect check_against_model(samples.braced_bridge(6)) >= 2
 }
 
+fn check_same_breaks(frame: Frame, original: Frame) {
+  (found, expected) = (load_until_it_drops(frame), load_until_it_drops(original))
+  expect found.map(step => step.member) == expected.map(step => step.member)
+  for at, step in expected { expect found[at].load.is_near(step.load, step.load * 1e-10) }
+}
+
 test "neither the units nor where the frame is drawn changes the story" (seed: u64) {
   original = samples.random_frame(seed)
   var moved = copy original
   for edit joint in moved.joints { joint.at = joint.at * 0.0254 + 17.3 }
-  expect story(moved) == story(original)
+  check_same_breaks(moved, original)
 }
 
 // Describes a frame on a whole-number grid afresh, at 0.07 of its size, and moved by these
@@ -136,7 +142,7 @@ test "a description tells the same story anywhere that it may be drawn" (
   up: Hundredths,
 ) {
   original = each(samples.random_frame(seed), samples.flimsy_frame(seed), samples.braced_bridge(4))
-  expect story(redrawn(original, right, up)) == story(original)
+  check_same_breaks(redrawn(original, right, up), original)
 }
 
 test "finds the mechanism in a frame whose joints are almost in line" {

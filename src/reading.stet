@@ -30,9 +30,31 @@ pub fn read_frame(text: Str) -> Frame {
 
   var result = take reader.frame
   check_whole(result)
+  move_near_origin(edit result)
   total = result.joints.sum(joint => joint.share)
   for edit joint in result.joints { joint.share /= total }
   result
+}
+
+// Far from 0 0, floats are too coarse to keep a frame's lines straight and its halves alike. So
+// it's moved until the box around it touches 0 0.
+fn move_near_origin(edit whole: Frame) {
+  (low, high) = whole.bounds()
+  nearest = vec2(0.0, 0.0).max(low).min(high)
+  for edit joint in whole.joints {
+    joint.at = vec2(difference(joint.at.x, nearest.x), difference(joint.at.y, nearest.y))
+  }
+}
+
+// Subtracts the decimals that were typed, where they're so close that the floats' errors would
+// show.
+fn difference(a: F64, b: F64) -> F64 {
+  if not (0.5 <= a / b <= 2.0) { return a - b }
+  (a_digits, a_exponent) = a.decimal_digits() else panic("a position is finite")
+  (b_digits, b_exponent) = b.decimal_digits() else panic("a position is finite")
+  exponent = min(a_exponent, b_exponent)
+  digits = a_digits * 10.pow(a_exponent - exponent) - b_digits * 10.pow(b_exponent - exponent)
+  F64.from_decimal(digits, exponent)
 }
 
 fn Reader.read_line(edit self, line: Str) {

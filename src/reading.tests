@@ -44,6 +44,24 @@ test "the load is split by its shares" {
   expect result.joints.map(joint => joint.share) == [0.0, 0.0, 0.25, 0.75]
 }
 
+test "a frame is moved until its box touches 0 0, and keeps the shape that was typed" {
+  far = read_frame("""
+    joint A 999999999.1 -2
+    joint B 999999999.4 -1
+    joint C 1e9 -5
+    support A pin
+    member A B 1 1
+    member B C 1 1
+    load B
+    """)
+  expect far.joints.map(joint => joint.at) == [vec2(0.0, -1.0), vec2(0.3, 0.0), vec2(0.9, -4.0)]
+}
+
+test "positions of any size can be subtracted" (a: Coordinate, b: Coordinate) {
+  other = each(b, a * 0.5, a * 0.7, a * 2.0, a.nextafter(0.0))
+  expect difference(a, other).is_near(a - other, a.abs() * 1e-15 + 1e-322)
+}
+
 test "a mistake in a line is named with its number" {
   (line, message) = each(
     ("beam A B", "expected title, unit, joint, support, member or load"),

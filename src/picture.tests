@@ -1,5 +1,6 @@
 import ./collapse
 import ./samples { frame_of }
+import ./viewer { Mark, Viewer }
 
 fn svg_of(frame: Frame) -> Text { svg(frame, collapse.load_until_it_drops(frame)) }
 
@@ -74,4 +75,35 @@ test "a broken member's halves appear as it vanishes" {
   stubs = drawn.lines().filter(row => row.contains("#8a7350"))
   expect stubs.size == 1 and stubs[0].count("<path") == 2
   expect first_change(stubs[0]) == first_change(member_in(drawn, "C-B"))
+}
+
+// Without a size, a browser shrinks the whole page to fit its window, and zooming doesn't help.
+test "the picture has a size of its own, so a long list doesn't shrink the frame" {
+  root = Viewer(svg_of(samples.fraying_rope(60))).marks(none)[0]
+  expect root.has("width", "960")
+  expect root.style["viewBox"] == "0 0 {root.style["width"]} {root.style["height"]}"
+}
+
+// Where a text starts and ends. In a wide font, H is 0.84 of the font's size, and digits and small
+// letters are about 0.6.
+fn ends_of(mark: Mark) -> (F64, F64) {
+  size = mark.style["font-size"].to_float() else panic("a size is a number")
+  wide = F64(mark.text.count("H"))
+  length = size * (0.84 * wide + 0.6 * (F64(mark.text.char_count()) - wide))
+  x = mark.points.first()?.x else mark.origin.x
+  if mark.has("text-anchor", "end") { (x - length, x) } else { (x, x + length) }
+}
+
+fn hook(title: Str, unit: Str, joint: Str, strength: F64) -> Frame {
+  frame_of("""
+    title {title}; unit {unit}; joint {joint} 0 1; joint B 0 0; support {joint} pin; load B
+    member {joint} B {strength} 1; member {joint} B {strength / 3.0} 1
+    """)
+}
+
+test "a long title stays clear of the load" {
+  marks = Viewer(svg_of(hook("H".repeat(30), "kilograms", "A", 584.2))).marks(none)
+  [title, _, load, ..] =
+    marks.filter(mark => mark.tag == "text")[2..] else panic("there's a header")
+  expect ends_of(title).1 < ends_of(load).0
 }

@@ -107,3 +107,23 @@ test "a long title stays clear of the load" {
     marks.filter(mark => mark.tag == "text")[2..] else panic("there's a header")
   expect ends_of(title).1 < ends_of(load).0
 }
+
+fn line_of(mark: Mark) -> F64 { mark.points.first()?.y else mark.origin.y }
+
+test "no words in the header or the list run into others, or out of the picture" {
+  (title, unit, joint) =
+    ("H".repeat(each(1, 30, 200)), "H".repeat(each(1, 12)), "H".repeat(each(1, 25, 90)))
+  viewer = Viewer(svg_of(hook(title, unit, joint, each(1.234e-8, 584.2, 1e9))))
+  for shot in [0, viewer.shots / 4, viewer.shots - 151, viewer.shots - 1] {
+    texts = viewer.marks(shot).filter(mark => mark.tag == "text")
+    words = texts.filter(mark => line_of(mark) < 100.0 or line_of(mark) > 740.0)
+    expect words.size == 3 + 3 * 6 + 1
+    for at, mark in words {
+      (left, right) = ends_of(mark)
+      expect left >= 0.0 and right <= 960.0
+      for other in words[..at].filter(other => line_of(other).is_near(line_of(mark), 15.0)) {
+        expect ends_of(other).1 < left
+      }
+    }
+  }
+}

@@ -46,6 +46,8 @@
   finer. A half rounds up.
 - The film lasts under half a minute, unless there are hundreds of breaks. Each is always shown by
   itself, at its load, for at least a 25th of a second.
+- The picture is 960 pixels wide, and as long as its list. A title, a unit or a name that's too long
+  for its place in the header or the list is set in smaller type.
 - The picture exaggerates sag. That fades as the frame falls, and never changes how it falls. A loose
   part that carries nothing stays where it was until the fall.
 - In the fall, a roller or a slider drops once it runs off its block. A bank goes on past the

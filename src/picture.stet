@@ -5,6 +5,7 @@ import vectors { vec2 }
 import ./collapse { Break }
 import ./film { Shot }
 import ./frame { Frame, Member, Point }
+import ./lettering { size_for, widest }
 import ./palette
 import ./report
 import ./scenery { line, pair, pixels }
@@ -16,14 +17,18 @@ const margin = 32.0
 const row_height = 26.0
 const flash_shots = 6
 
-// Where each of the report's columns is.
+// In pixels. The title gets what the load leaves.
+const full_room = width - 2.0 * margin
+const room_for_load = 360.0
+
+// Where each of the report's columns is, and how wide it may be.
 const columns = [
-  (52.0, "end"),
-  (190.0, "end"),
-  (230.0, "start"),
-  (500.0, "start"),
-  (780.0, "end"),
-  (928.0, "end"),
+  (52.0, "end", 48.0),
+  (190.0, "end", 130.0),
+  (230.0, "start", 260.0),
+  (500.0, "start", 130.0),
+  (780.0, "end", 140.0),
+  (928.0, "end", 140.0),
 ]
 
 // `poster` is the shot that the still picture shows.
@@ -41,15 +46,16 @@ fn Picture.draw(self) -> Html {
   list_rows = if @breaks.is_empty() { 0 } else { @breaks.size + 1 }
   verdict_y = (list_top + row_height * F64(list_rows) + 8.0).round()
   height = verdict_y + margin
+  verdict = report.verdict(@frame, @breaks)
   """
-    <svg xmlns="http://www.w3.org/2000/svg" viewBox="0 0 {width} {height}" font-family="system-ui, sans-serif" font-size="15" fill="#dfe5ee">
+    <svg xmlns="http://www.w3.org/2000/svg" width="{width}" height="{height}" viewBox="0 0 {width} {height}" font-family="system-ui, sans-serif" font-size="15" fill="#dfe5ee">
     <title>{@frame.title}</title>
     <rect width="{width}" height="{height}" fill="#111722"/>
     {scenery.backdrop(@frame, @stage)}{@header()}{@buckets()}
     <g fill="none" stroke-width="{pixels(@stage.stick_width)}" stroke-linecap="round">
     {@stubs()}{@members()}</g>
     {@joints()}{@badges()}{@failure_list(list_top)}
-    <text x="{margin}" y="{verdict_y}" font-weight="bold">{report.verdict(@frame, @breaks)}</text>
+    <text x="{margin}" y="{verdict_y}" font-size="{size_for([verdict], full_room, 15.0)}" font-weight="bold">{verdict}</text>
     </svg>
 
     """
@@ -65,9 +71,8 @@ fn Picture.shown_after(self, broken: Size, dimmed: F64 = 0.0) -> Html {
 }
 
 fn Picture.header(self) -> Html {
-  title_size = pixels(min(26.0, 1100.0 / F64(@frame.title.char_count())))
   rows = report.rows(@frame, @breaks)
-  captions = @changing_text(shot => {
+  captions = @shots.map(shot => {
     if shot.broken == @breaks.size {
       report.verdict(@frame, @breaks)
     } else if shot.broken == 0 {
@@ -77,18 +82,20 @@ fn Picture.header(self) -> Html {
     }
   })
 
-  loads = @changing_text(shot => report.amount(@frame, shot.load))
+  loads = @shots.map(shot => report.amount(@frame, shot.load))
+  load_size = size_for(loads, room_for_load, 36.0)
+  title_size = size_for([@frame.title], full_room - load_size * widest(loads) - margin, 26.0)
   """
     <text x="{margin}" y="48" font-size="{title_size}" font-weight="bold">{@frame.title}</text>
-    <g transform="translate({margin} 78)" font-size="17" fill="#aab6c8">{captions}</g>
-    <g transform="translate({width - margin} 52)" font-size="36" font-weight="bold" text-anchor="end" fill="#f2c14e">{loads}</g>
+    <g transform="translate({margin} 78)" font-size="{size_for(captions, full_room, 17.0)}" fill="#aab6c8">{@changing_text(captions)}</g>
+    <g transform="translate({width - margin} 52)" font-size="{load_size}" font-weight="bold" text-anchor="end" fill="#f2c14e">{@changing_text(loads)}</g>
 
     """
 }
 
-// SVG can't animate words, so each text has its own element, which is shown in its turn.
-fn Picture.changing_text(self, text_for: fn(Shot) -> Text) -> List<Html> {
-  texts = @shots.map(text_for)
+// `texts` has one for each shot. SVG can't animate words, so each has its own element, which is
+// shown in its turn.
+fn Picture.changing_text(self, texts: [Text]) -> List<Html> {
   var parts = List<Html>(), from = 0
   for to in 1..=texts.size {
     if to < texts.size and texts[to] == texts[from] { continue }
@@ -254,8 +261,11 @@ fn Picture.failure_list(self, top: F64) -> List<Html> {
 
 fn list_row(cells: [Text], y: F64) -> List<Html> {
   var parts = List<Html>()
-  for index, (x, anchor) in columns {
-    parts.push("<text x='{x}' y='{pixels(y)}' text-anchor='{anchor}'>{cells[index]}</text>")
+  for index, (x, anchor, room) in columns {
+    size = size_for([cells[index]], room, 15.0)
+    parts.push(
+      "<text x='{x}' y='{pixels(y)}' font-size='{size}' text-anchor='{anchor}'>{cells[index]}</text>"
+    )
   }
 
   parts

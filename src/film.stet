@@ -36,8 +36,9 @@ pub fn shoot(frame: Frame, stage: Stage, breaks: [Break]) -> List<Shot> {
   claim result.last() is some(last) and last.broken == breaks.size
 
   // What falls is the frame without the members that broke, and with all the others.
-  claim before Fall.new(_, _, missing) {
-    every member: Size {
+  claim Fall.new called
+  claim before Fall.new(falling, _, missing) {
+    identical(falling, frame) and every member: Size {
       missing.has(member) == breaks.any(step => step.member == member)
     }
   }

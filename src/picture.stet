@@ -35,6 +35,17 @@ const columns = [
 type Picture { frame: read Frame, breaks: [Break], stage: Stage, shots: List<Shot>, poster: Size }
 
 pub fn svg(frame: Frame, breaks: [Break]) -> Text {
+  // What's proved of the film holds for the picture, which is drawn from this frame's whole film.
+  claim before Picture.draw(drawn) {
+    last film.shoot(filmed, _, steps) returned taken
+      and identical(filmed, frame)
+      and identical(steps, breaks)
+      and identical(drawn.shots, taken)
+      and identical(drawn.breaks, breaks)
+  }
+
+  claim Picture.draw called
+
   placed = Stage(frame)
   shots = film.shoot(frame, placed, breaks)
   poster = if breaks.is_empty() { 0 } else { shots.count(shot => shot.broken == 0) - 1 }

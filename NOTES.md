@@ -1,6 +1,11 @@
 # Notes
 
 ## Open questions
+- **What should a bridge on two pins do when its top chord breaks?** Its bottom chord is then a
+  straight line between the pins, and no forces balance the load, so the list ends and says that the
+  frame falls. But sticks that can't stretch hold it up, so in the picture it hardly moves. Try
+  examples/warren.txt with `support E pin`. A real chord would snap. The list could go on to break it
+  at the same load, though with no finite force to show, or the picture could tear a pin out.
 - **Does a frame that can only swing "move freely"?** A weight that hangs from one stick can swing,
   but doesn't fall, and the spec speaks of hanging frames. So a frame counts as moving freely when
   no forces balance the load, or when they balance it only as a pencil balances on its point. It
@@ -34,20 +39,23 @@
   its loads is under a hundred-millionth of the total.
 - A frame that can swing falls if it's off balance by more than about a millionth of its lightest
   load, or if the load pulls it back by less than a millionth of what its members' forces could. In
-  judging that, a force under a billionth of the load is ignored.
+  judging that, a force under a billionth of the load is ignored. A pole's toppling can also be missed
+  if its share of the load, over its length, is under a trillionth of a hanging weight's.
 - A position is kept to 15 digits or more. Within that, it doesn't matter how far from 0 0 the frame
   is drawn.
 - Positions run from -1e9 to 1e9, strengths and shares from 1e-9 to 1e9, and stiffness from 0.001 to
   1000. A member has to be longer than 1e-9, and than a millionth of the frame.
 - A frame needs a support, a member and a load. A joint with no members is refused, and so is a load
   on a pin or a roller, which wouldn't test the frame.
+- A title runs to the end of its line, even past a #.
 - Two members may join the same joints. Members that cross without a joint don't touch.
 - Loads and forces are shown to four significant digits, or to the nearest whole number if that's
   finer. A half rounds up.
 - The film lasts under half a minute, unless there are hundreds of breaks. Each is always shown by
   itself, at its load, for at least a 25th of a second.
 - The picture is 960 pixels wide, and as long as its list. A title, a unit or a name that's too long
-  for its place in the header or the list is set in smaller type.
+  for its place in the header or the list is set in smaller type. A crowded frame is drawn without
+  its joints' names.
 - The picture exaggerates sag. That fades as the frame falls, and never changes how it falls. A loose
   part that carries nothing stays where it was until the fall.
 - In the fall, a roller or a slider drops once it runs off its block. A bank goes on past the

@@ -320,6 +320,10 @@ test "a bridge that loses its roller lands on the bank" {
   expect 70.0 < checked_showing(uneven_bridge(6914330396065178118)).drop() < 90.0
 }
 
+test "a bridge on two pins comes down when its top chord breaks" {
+  expect checked_showing(samples.warren_on_two_pins()).drop() > 100.0
+}
+
 // A stiff deck on parallel posts that lean to the right. It folds when its one brace breaks, but
 // only because the posts are all of one length.
 fn trestle(posts: Int, lean: Int) -> Frame {

@@ -61,6 +61,39 @@ pub fn warren_on_two_pins() -> Frame {
     """)
 }
 
+pub type Truss = warren | pratt | howe | cross_braced
+
+// A bridge with a pin at each end, of any length and depth, and with members of uneven strength.
+pub fn truss_on_two_pins(kind: Truss, seed: u64) -> Frame {
+  var rng = random.new(seed), text = "", pairs = List<Text>()
+  (panels, depth) = (rng.between(3, 8), rng.between(6, 12))
+  for i in 0..=panels { text += "joint b{i} {10 * i} 0; " }
+  for i in 0..panels { pairs.push("b{i} b{i + 1}") }
+  if kind is :warren {
+    for i in 0..panels {
+      text += "joint t{i} {10 * i + 5} {depth}; "
+      pairs += ["b{i} t{i}", "t{i} b{i + 1}"]
+      if i > 0 { pairs.push("t{i - 1} t{i}") }
+    }
+  } else {
+    pairs += ["b0 t1", "t{panels - 1} b{panels}"]
+    for i in 1..panels {
+      text += "joint t{i} {10 * i} {depth}; "
+      pairs.push("b{i} t{i}")
+      if i == 1 { continue }
+      pairs.push("t{i - 1} t{i}")
+
+      // A Pratt truss's diagonals slope down toward the middle, and a Howe truss's slope up.
+      slopes_down = (kind is :pratt) == (2 * i <= panels)
+      if kind is :cross_braced or slopes_down { pairs.push("t{i - 1} b{i}") }
+      if kind is :cross_braced or not slopes_down { pairs.push("b{i - 1} t{i}") }
+    }
+  }
+
+  for pair in pairs { text += "member {pair} {rng.between(200, 400)} {rng.between(50, 150)}; " }
+  frame_of("{text}support b0 pin; support b{panels} pin; load b{panels / 2}")
+}
+
 // A frame on a small grid, with so few kinds of stick that ties and straight lines are common.
 pub fn random_frame(seed: u64) -> Frame {
   var rng = random.new(seed), text = ""

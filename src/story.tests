@@ -2,7 +2,7 @@
 import random
 import vectors { Vec3, vec3 }
 import ./collapse
-import ./frame { Frame, Point }
+import ./frame { Frame, Joint, Point }
 import ./model
 import ./picture
 import ./report
@@ -23,7 +23,7 @@ fn Screen.new(take marks: List<Mark>) -> Screen {
   texts = marks.filter(mark => mark.tag == "text")
   [load] = texts.filter(mark => mark.has("font-size", "36")) else panic("there isn't one load")
   [caption] =
-    texts.filter(mark => mark.has("font-size", "17")) else panic("there isn't one caption")
+    texts.filter(mark => mark.has("fill", "#aab6c8")) else panic("there isn't one caption")
   cells = texts.filter(mark => {
     mark.has("font-size", "15") and mark.has("fill", "#dfe5ee") and mark.style.has("text-anchor")
   })
@@ -91,6 +91,11 @@ fn Showing.left_after(self, count: Size) -> List<Size> {
   all.filter(m => not @broken[..count].has(m))
 }
 
+fn Showing.joints_where(self, is_wanted: fn(Joint) -> Bool) -> List<Size> {
+  all: List<Size> = List.filled_by(@frame.joints.size, j => j)
+  all.filter(j => is_wanted(@frame.joints[j]))
+}
+
 fn Showing.check_breaks(self) {
   expect @screens[0].weight() == 0.0 and @screens[0].rows.is_empty()
   expect @screens[@screens.size - 1].rows == @printed
@@ -112,11 +117,13 @@ fn Showing.check_breaks(self) {
 }
 
 fn Showing.caption_after(self, count: Size) -> Text {
-  if count == @printed.size { return @verdict }
+  if count == @printed.size { return @last_caption() }
   if count == 0 { return "Every member holds." }
   row = @printed[count - 1]
   "{row[2]} was {row[3]} at {row[1]}."
 }
+
+fn Showing.last_caption(self) -> Text { @screens[@screens.size - 1].caption }
 
 // The still picture is the moment before the first break, above the whole list.
 fn Showing.check_still(self) {
@@ -206,8 +213,7 @@ fn Showing.check_snaps(self) {
 
 // A bucket hangs from each loaded joint, and its sand rises in step with the load.
 fn Showing.check_buckets(self) {
-  all: List<Size> = List.filled_by(@frame.joints.size, j => j)
-  loaded = all.filter(j => @frame.joints[j].share > 0.0)
+  loaded = @joints_where(joint => joint.share > 0.0)
   full = @screens[@screens.size - 1].weight()
   for screen in @screens {
     ropes = screen.paths("#aab6c8").filter(mark => mark.has("stroke-width", "1.5"))
@@ -249,6 +255,51 @@ fn Showing.check_shape(self) {
 
 fn length_of(line: Mark) -> F64 { (line.points[1] - line.points[0]).length() }
 
+// The furthest that a joint is ever drawn from its place in the unloaded frame.
+fn Showing.reach(self, joint: Size) -> F64 {
+  @screens.map(screen => (screen.joints[joint] - @screens[0].joints[joint]).length()).max()
+    else panic("there are shots")
+}
+
+fn Showing.says_it_catches_itself(self) -> Bool {
+  @last_caption() == "{@verdict} What is left catches itself."
+}
+
+fn Showing.torn_pin(self) -> Size? {
+  @joints_where(joint => @last_caption() == "{@verdict} The pin at {joint.name} tears out.").first()
+}
+
+// A loaded joint moves 40 pixels, or else the caption says why not. The sag doesn't count, so each
+// joint is allowed as much as it ever had.
+fn Showing.check_ending(self) {
+  expect @last_caption() == @verdict or @says_it_catches_itself() or @torn_pin() is not none
+  loading = @screens.filter(screen => screen.rows.size < @broken.size) + [@last_snap()]
+  var may_have_fallen = false
+  for j in @joints_where(joint => joint.share > 0.0) {
+    sag = loading.map(screen => (screen.joints[j] - loading[0].joints[j]).length()).max()
+      else panic("there are shots")
+    if @says_it_catches_itself() { expect @reach(j) - sag < 41.0 }
+    if @reach(j) + sag > 39.0 { may_have_fallen = true }
+  }
+
+  expect may_have_fallen or @says_it_catches_itself()
+}
+
+// No pin moves unless the caption names it, and that one holds until the last break.
+fn Showing.check_pins(self) {
+  pins = @joints_where(joint => joint.support is :pin)
+  for j in pins.filter(j => j != @torn_pin()) { expect @reach(j) == 0.0 }
+
+  torn = @torn_pin() else return
+  members = @left_after(@broken.size).map(m => @frame.members[m])
+  holding = pins.filter(j => members.any(member => member.from == j or member.to == j))
+  expect holding.size >= 2 and holding.last() == torn
+  expect @reach(torn) > 0.0
+  for screen in @screens.filter(screen => screen.rows.size < @broken.size) + [@last_snap()] {
+    expect is_at(screen.joints[torn], @screens[0].joints[torn])
+  }
+}
+
 // How many pixels lower the first bucket is at the end than at the last break.
 fn Showing.drop(self) -> F64 {
   @screens[@screens.size - 1].buckets()[0].y - @last_snap().buckets()[0].y
@@ -264,6 +315,8 @@ fn checked_showing(frame: Frame) -> Showing {
   showing.check_snaps()
   showing.check_buckets()
   showing.check_shape()
+  showing.check_ending()
+  showing.check_pins()
   showing
 }
 
@@ -294,10 +347,16 @@ test "a frame that never stands is shown whole, and then falls" {
   expect showing.drop() > 100.0
 }
 
-// Sticks that are in line can catch a random frame at once, so it needn't drop.
 test "the picture of a random frame tells the list's story" (seed: u64) {
   set_time_limit(120s)
   _ = checked_showing(samples.random_frame(seed))
+}
+
+test "a frame that hangs, rolls or never stands also comes down, or says why not" (seed: u64) {
+  set_time_limit(120s)
+  showing = Showing(samples.flimsy_frame(seed))
+  showing.check_ending()
+  showing.check_pins()
 }
 
 fn uneven_bridge(seed: u64) -> Frame {
@@ -322,6 +381,12 @@ test "a bridge that loses its roller lands on the bank" {
 
 test "a bridge on two pins comes down when its top chord breaks" {
   expect checked_showing(samples.warren_on_two_pins()).drop() > 100.0
+}
+
+test "a Warren, Pratt, Howe or cross-braced bridge on two pins comes down" {
+  set_time_limit(120s)
+  showing = checked_showing(samples.truss_on_two_pins(each(samples.Truss.all), u64(each(0..10))))
+  expect not showing.says_it_catches_itself() and showing.drop() > 50.0
 }
 
 // A stiff deck on parallel posts that lean to the right. It folds when its one brace breaks, but

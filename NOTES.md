@@ -1,11 +1,6 @@
 # Notes
 
 ## Open questions
-- **What should a bridge on two pins do when its top chord breaks?** Its bottom chord is then a
-  straight line between the pins, and no forces balance the load, so the list ends and says that the
-  frame falls. But sticks that can't stretch hold it up, so in the picture it hardly moves. Try
-  examples/warren.txt with `support E pin`. A real chord would snap. The list could go on to break it
-  at the same load, though with no finite force to show, or the picture could tear a pin out.
 - **Does a frame that can only swing "move freely"?** A weight that hangs from one stick can swing,
   but doesn't fall, and the spec speaks of hanging frames. So a frame counts as moving freely when
   no forces balance the load, or when they balance it only as a pencil balances on its point. It
@@ -26,8 +21,12 @@
 4. The load never goes down. Nothing breaks below its strength, and the load never rises past a
    member's strength without breaking it.
 5. The frame falls when it can move freely, and no sooner.
-6. The picture tells the same story as the list: the same members, in the same order, at the same
-   loads.
+6. The picture tells the same story as the list: the same members and no others, in the same order,
+   at the same loads.
+7. Every picture either shows a loaded joint move 40 pixels, or says that what is left catches
+   itself, and never both. The exaggerated sag doesn't count.
+8. A pin tears out only after the last listed failure, and only where the frame would otherwise stay
+   up.
 
 ## Other rules
 - Strains within one part in a billion are tied, so that rounding never settles a tie.
@@ -58,6 +57,11 @@
   its joints' names.
 - The picture exaggerates sag. That fades as the frame falls, and never changes how it falls. A loose
   part that carries nothing stays where it was until the fall.
+- The 40 pixels are measured in a straight line, in each shot of the fall. The sag is drawn on top,
+  so a frame that only just stays up may be drawn a little past them, and one that only just comes
+  down a little short.
+- A frame that can move freely from the start has its whole caption from the first shot, and in the
+  still picture.
 - In the fall, a roller or a slider drops once it runs off its block. A bank goes on past the
   picture's edge, and a part of the frame may roll or swing out of view.
 - The picture is never saved over a file that holds the description, or an exact copy of it. That

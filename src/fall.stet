@@ -4,7 +4,7 @@
 // to where the members, ropes, supports and ground allow.
 import random
 import vectors { vec2 }
-import ./frame { Frame, Point }
+import ./frame { Frame, Point, Support }
 import ./stage { Block, Stage, rope_length, support_height }
 
 // In pixels and seconds. It's far less than a model's real gravity, so the fall is in slow motion.
@@ -44,21 +44,20 @@ pub type Fall {
 }
 
 // Starts from the frame's true shape, with the members that aren't `broken`. Lengths that were
-// taken from its exaggerated sag could jam a frame that's free to fold.
-pub fn Fall.new(frame: Frame, stage: Stage, broken: Set<Size>) -> Fall {
+// taken from its exaggerated sag could jam a frame that's free to fold. `torn` is a joint whose pin
+// no longer holds it.
+pub fn Fall.new(frame: Frame, stage: Stage, broken: Set<Size>, torn: Size?) -> Fall {
   joints = stage.joints
   var rng = random.new(1), bodies = List<Body>(), links = List<Link>()
   for index, joint in frame.joints {
-    lightness = vec2(
-      if joint.support.holds_x { 0.0 } else { 1.0 },
-      if joint.support.holds_y { 0.0 } else { 1.0 },
-    )
-
+    support = if index == torn { Support.free } else { joint.support }
+    lightness =
+      vec2(if support.holds_x { 0.0 } else { 1.0 }, if support.holds_y { 0.0 } else { 1.0 })
     speed = vec2(0.5 + rng.float(), rng.float()) * lightness * nudge
     at = joints[index]
 
     // A roller takes its wheel down with it.
-    depth = if joint.support is :roller { support_height } else { stage.stick_width }
+    depth = if support is :roller { support_height } else { stage.stick_width }
     bodies.push(Body { at, before: at - speed / steps_per_second, lightness, depth })
   }
 

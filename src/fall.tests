@@ -3,7 +3,7 @@ import ./samples { frame_of }
 
 fn fall_of(whole: Frame) -> Fall {
   broken = collapse.load_until_it_drops(whole).map(step => step.member)
-  Fall(whole, Stage(whole), Set.of(broken))
+  Fall(whole, Stage(whole), Set.of(broken), none)
 }
 
 fn after_falling(whole: Frame) -> Fall {

@@ -1,6 +1,7 @@
 // Turns the breaks into evenly spaced shots, which say where everything is at each moment.
 import vectors { vec2 }
 import ./collapse { Break }
+import ./ending { Ending, Outcome }
 import ./fall { Fall }
 import ./frame { Frame, Point }
 import ./stage { Stage }
@@ -14,7 +15,6 @@ const longest_wait = 0.5
 const all_waits = 16.0
 
 const held_shots = 25
-const falling_shots = 150
 
 // Real sag is too small to see, so it's scaled until the largest is this many pixels.
 const largest_sag = 16.0
@@ -31,13 +31,15 @@ pub data Shot {
   buckets: List<Point>,
 }
 
-pub fn shoot(frame: Frame, stage: Stage, breaks: [Break]) -> List<Shot> {
-  claim follows(result, breaks)
-  claim result.last() is some(last) and last.broken == breaks.size
+pub data Film { shots: List<Shot>, outcome: Outcome }
+
+pub fn shoot(frame: Frame, stage: Stage, breaks: [Break]) -> Film {
+  claim follows(result.shots, breaks)
+  claim result.shots.last() is some(last) and last.broken == breaks.size
 
   // What falls is the frame without the members that broke, and with all the others.
   claim Fall.new called
-  claim before Fall.new(falling, _, missing) {
+  claim before Fall.new(falling, _, missing, _) {
     identical(falling, frame) and every member: Size {
       missing.has(member) == breaks.any(step => step.member == member)
     }
@@ -54,8 +56,9 @@ pub fn shoot(frame: Frame, stage: Stage, breaks: [Break]) -> List<Shot> {
     shots.grow_by(held_shots, held)
   }
 
-  var fall = Fall(frame, stage, Set.of(breaks.map(step => step.member))), furthest = 0.0
-  for fallen in 0..falling_shots {
+  end = Ending(frame, stage, Set.of(breaks.map(step => step.member)))
+  var furthest = 0.0
+  for fallen, pose in end.poses {
     invariant follows(shots, breaks)
     invariant if fallen > 0 {
       shots.size > 0 and shots[shots.size - 1].broken == breaks.size
@@ -64,21 +67,19 @@ pub fn shoot(frame: Frame, stage: Stage, breaks: [Break]) -> List<Shot> {
     invariant fallen > 0 or breaks.size == 0 or is_due(shots, breaks, breaks.size)
     invariant breaks.size > 0 or (shots.size > 0 and shots[shots.size - 1].broken == 0)
 
-    furthest = max(furthest, furthest_move(stage.joints, fall.joints()))
+    furthest = max(furthest, furthest_move(stage.joints, pose.joints))
     sag_left = max(1.0 - furthest / sag_fades_over, 0.0)
     sags = List.filled_by(joints.size, j => (joints[j] - stage.joints[j]) * sag_left)
     shots.push(Shot {
       load,
       broken: breaks.size,
       strains,
-      joints: shifted(fall.joints(), sags),
-      buckets: shifted(fall.buckets(), stage.buckets.map(bucket => sags[bucket.joint])),
+      joints: shifted(pose.joints, sags),
+      buckets: shifted(pose.buckets, stage.buckets.map(bucket => sags[bucket.joint])),
     })
-
-    fall.advance(1.0 / shots_per_second)
   }
 
-  shots
+  Film { shots, outcome: end.outcome }
 }
 
 fn furthest_move(from: [Point], to: [Point]) -> F64 {

@@ -2,7 +2,7 @@ import ./samples { frame_of }
 
 fn check_film_of(whole: Frame) {
   breaks = collapse.load_until_it_drops(whole)
-  shots = shoot(whole, Stage(whole), breaks)
+  shots = shoot(whole, Stage(whole), breaks).shots
   expect shots[0].load == 0.0 and shots[0].broken == 0
   expect shots[shots.size - 1].broken == breaks.size
   for i in 1..shots.size {
@@ -29,7 +29,7 @@ test "it does so when there are more breaks than the film has time for" {
 test "a loaded roof sags, with its tie pulled and its rafters pushed" {
   roof = samples.roof()
   placed = Stage(roof)
-  shots = shoot(roof, placed, collapse.load_until_it_drops(roof))
+  shots = shoot(roof, placed, collapse.load_until_it_drops(roof)).shots
   peak = shots.last_where(shot => shot.broken == 0) else panic("the roof stands at first")
   expect peak.strains.map(strain => strain.round_to(3)) == [0.16, -0.667, -1.0]
   expect peak.joints[0] == placed.joints[0]
@@ -40,7 +40,8 @@ test "the sag is only for show, so it doesn't change where a frame comes to rest
   whole = samples.random_frame(seed)
   breaks = collapse.load_until_it_drops(whole)
   bulging = breaks.map(step => Break { ..step, sag: step.sag.map(sag => -sag) })
-  (shots, others) = (shoot(whole, Stage(whole), breaks), shoot(whole, Stage(whole), bulging))
+  (shots, others) =
+    (shoot(whole, Stage(whole), breaks).shots, shoot(whole, Stage(whole), bulging).shots)
 
   // A frame that's caught at once may keep its sag, and its last shudder.
   for j, at in shots[shots.size - 1].joints {
@@ -53,5 +54,5 @@ test "hundreds of breaks still make a short film" {
     frame_of("joint A 0 1; joint B 0 0; support A pin; load B" + "; member A B 1 1".repeat(300))
   breaks = collapse.load_until_it_drops(rope)
   expect breaks.size == 300
-  expect F64(shoot(rope, Stage(rope), breaks).size) / shots_per_second < 30.0
+  expect F64(shoot(rope, Stage(rope), breaks).shots.size) / shots_per_second < 30.0
 }

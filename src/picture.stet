@@ -3,7 +3,8 @@
 import markup
 import vectors { vec2 }
 import ./collapse { Break }
-import ./film { Shot }
+import ./ending { Outcome }
+import ./film { Film, Shot }
 import ./frame { Frame, Member, Point }
 import ./lettering { size_for, widest }
 import ./palette
@@ -32,7 +33,14 @@ const columns = [
 ]
 
 // `poster` is the shot that the still picture shows.
-type Picture { frame: read Frame, breaks: [Break], stage: Stage, shots: List<Shot>, poster: Size }
+type Picture {
+  frame: read Frame,
+  breaks: [Break],
+  stage: Stage,
+  shots: List<Shot>,
+  outcome: Outcome,
+  poster: Size,
+}
 
 pub fn svg(frame: Frame, breaks: [Break]) -> Text {
   // What's proved of the film holds for the picture, which is drawn from this frame's whole film.
@@ -40,16 +48,17 @@ pub fn svg(frame: Frame, breaks: [Break]) -> Text {
     last film.shoot(filmed, _, steps) returned taken
       and identical(filmed, frame)
       and identical(steps, breaks)
-      and identical(drawn.shots, taken)
+      and identical(drawn.shots, taken.shots)
+      and drawn.outcome == taken.outcome
       and identical(drawn.breaks, breaks)
   }
 
   claim Picture.draw called
 
   placed = Stage(frame)
-  shots = film.shoot(frame, placed, breaks)
+  Film { shots, outcome } = film.shoot(frame, placed, breaks)
   poster = if breaks.is_empty() { 0 } else { shots.count(shot => shot.broken == 0) - 1 }
-  Picture { frame, breaks, stage: placed, shots, poster }.draw().xml()
+  Picture { frame, breaks, stage: placed, shots, outcome, poster }.draw().xml()
 }
 
 fn Picture.draw(self) -> Html {
@@ -85,7 +94,7 @@ fn Picture.header(self) -> Html {
   rows = report.rows(@frame, @breaks)
   captions = @shots.map(shot => {
     if shot.broken == @breaks.size {
-      report.verdict(@frame, @breaks)
+      @last_caption()
     } else if shot.broken == 0 {
       "Every member holds."
     } else {
@@ -102,6 +111,15 @@ fn Picture.header(self) -> Html {
     <g transform="translate({width - margin} 52)" font-size="{load_size}" font-weight="bold" text-anchor="end" fill="#f2c14e">{@changing_text(loads)}</g>
 
     """
+}
+
+fn Picture.last_caption(self) -> Text {
+  verdict = report.verdict(@frame, @breaks)
+  match @outcome {
+    :falls => verdict
+    :tears_out(pin) => "{verdict} The pin at {@frame.joints[pin].name} tears out."
+    :catches_itself => "{verdict} What is left catches itself."
+  }
 }
 
 // `texts` has one for each shot. SVG can't animate words, so each has its own element, which is

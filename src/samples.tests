@@ -90,7 +90,10 @@ pub fn truss_on_two_pins(kind: Truss, seed: u64) -> Frame {
     }
   }
 
-  for pair in pairs { text += "member {pair} {rng.between(200, 400)} {rng.between(50, 150)}; " }
+  for pair in pairs {
+    text += "member {pair} {rng.between(200, 400)} {rng.between(50, 150)}; "
+  }
+
   frame_of("{text}support b0 pin; support b{panels} pin; load b{panels / 2}")
 }
 

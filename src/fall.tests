@@ -1,9 +1,9 @@
 import ./collapse
 import ./samples { frame_of }
 
-fn fall_of(whole: Frame) -> Fall {
+fn fall_of(whole: Frame, torn: Size? = none) -> Fall {
   broken = collapse.load_until_it_drops(whole).map(step => step.member)
-  Fall(whole, Stage(whole), Set.of(broken), none)
+  Fall(whole, Stage(whole), Set.of(broken), torn)
 }
 
 fn after_falling(whole: Frame) -> Fall {
@@ -85,8 +85,8 @@ fn Fall.energy(self) -> F64 {
 }
 
 // It may bounce, since the members are slightly springy, but never with more than it began with.
-fn check_gains_no_energy(whole: Frame) {
-  var falling = fall_of(whole)
+fn check_gains_no_energy(whole: Frame, torn: Size? = none) {
+  var falling = fall_of(whole, torn)
   at_first = falling.energy()
   for _ in 0..150 {
     falling.advance(0.04)
@@ -104,6 +104,19 @@ test "nothing but its weight drives a falling frame" (seed: u64) {
   times = each(0.2, 1.0, 3.0, 20.0)
   check_gains_no_energy(widened(samples.random_frame(seed), times))
   check_gains_no_energy(widened(samples.flimsy_frame(seed), times))
+}
+
+test "nothing but its weight drives a frame whose pin tears out" (seed: u64) {
+  set_time_limit(120s)
+  whole = samples.random_frame(seed)
+  check_gains_no_energy(whole, whole.joints.find_last_where(joint => joint.support is :pin))
+}
+
+test "a joint whose pin tears out drops from its stand to the bank" {
+  arch = samples.stiff_arch("pin")
+  var falling = fall_of(arch, 2)
+  falling.advance(5.0)
+  expect (falling.joints()[2].y - Stage(arch).joints[2].y).is_near(support_height, 0.5)
 }
 
 test "nothing but its weight drives a roof, whatever its pitch and whichever member breaks" {

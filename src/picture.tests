@@ -33,6 +33,16 @@ test "names can't add markup" {
   expect not drawn.contains("<script") and drawn.contains("&lt;script&gt;&amp;")
 }
 
+fn svg_with_torn_pin(name: Str) -> Text {
+  var rope = samples.tightrope()
+  rope.joints[2].name = name
+  svg_of(rope)
+}
+
+test "nor can the name of a pin that tears out" {
+  expect svg_with_torn_pin("<script>").contains("The pin at &lt;script&gt; tears out.")
+}
+
 test "every number in the picture is finite" (seed: u64) {
   drawn = svg_of(samples.random_frame(seed)).lower_ascii().replace("indefinite", "")
   expect not drawn.contains("nan") and not drawn.contains("inf")
@@ -106,6 +116,12 @@ test "a long title stays clear of the load" {
   [title, _, load, ..] =
     marks.filter(mark => mark.tag == "text")[2..] else panic("there's a header")
   expect ends_of(title).1 < ends_of(load).0
+}
+
+test "a caption that names a pin stays in the picture" {
+  marks = Viewer(svg_with_torn_pin("H".repeat(each(1, 25, 90)))).marks(none)
+  [caption] = marks.filter(mark => mark.text.ends_with(" tears out.")) else panic("it isn't named")
+  expect ends_of(caption).1 <= 960.0
 }
 
 fn line_of(mark: Mark) -> F64 { mark.points.first()?.y else mark.origin.y }

@@ -61,6 +61,49 @@ pub fn warren_on_two_pins() -> Frame {
     """)
 }
 
+// Its joints aren't in the order of its supports, nor from left to right.
+pub fn king_post() -> Frame {
+  frame_of("""
+    title King post; joint C 16 0; joint B 8 0; joint D 8 6; joint A 0 0
+    support A pin; support C pin; load B
+    member A B 200 80; member B C 200 80; member A D 200 50; member D C 200 80; member B D 200 80
+    """)
+}
+
+pub fn tightrope() -> Frame {
+  frame_of("""
+    title Tightrope; joint A 0 0; joint B 10 0; joint C 20 0; support A pin; support C pin; load B
+    member A B 100 40; member B C 100 40
+    """)
+}
+
+// A tightrope whose middle hangs from a third pin.
+pub fn hung_deck() -> Frame {
+  frame_of("""
+    title Hung deck; joint A 0 0; joint B 10 0; joint C 20 0; joint D 10 8
+    support A pin; support C pin; support D pin; load B
+    member A B 100 40; member B C 100 40; member D B 70 40
+    """)
+}
+
+pub fn leaning_posts() -> Frame {
+  frame_of("""
+    title Leaning posts; joint A 0 0; joint B 8 0; joint C 3 4; joint D 11 4
+    support A pin; support B pin; load C
+    member A C 200 200; member B D 200 200; member C D 200 200; member B C 200 40
+    """)
+}
+
+// When its hanger breaks, the arch still keeps the deck taut.
+pub fn stiff_arch(right_support: Str) -> Frame {
+  frame_of("""
+    title Stiff arch; joint A 0 0; joint B 10 0; joint C 20 0; joint D 10 8; joint E 10 4
+    support A pin; support C {right_support}; load B
+    member A B 500 500; member B C 500 500; member A D 500 500; member D C 500 500
+    member A E 500 500; member E C 500 500; member D E 500 500; member B E 30 30
+    """)
+}
+
 pub type Truss = warren | pratt | howe | cross_braced
 
 // A bridge with a pin at each end, of any length and depth, and with members of uneven strength.

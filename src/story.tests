@@ -290,6 +290,12 @@ fn Showing.check_pins(self) {
   pins = @joints_where(joint => joint.support is :pin)
   for j in pins.filter(j => j != @torn_pin()) { expect @reach(j) == 0.0 }
 
+  // Every stand remains.
+  stands = @screens[@screens.size - 1].marks.filter(
+    mark => mark.tag == "path" and mark.has("fill", "#7f8da3")
+  )
+  expect stands.map(stand => stand.points[0]) == pins.map(j => @screens[0].joints[j])
+
   torn = @torn_pin() else return
   members = @left_after(@broken.size).map(m => @frame.members[m])
   holding = pins.filter(j => members.any(member => member.from == j or member.to == j))
@@ -379,8 +385,58 @@ test "a bridge that loses its roller lands on the bank" {
   expect 70.0 < checked_showing(uneven_bridge(6914330396065178118)).drop() < 90.0
 }
 
-test "a bridge on two pins comes down when its top chord breaks" {
-  expect checked_showing(samples.warren_on_two_pins()).drop() > 100.0
+// Checks the list's one row and its verdict, and the words that the caption adds.
+fn check_words(showing: Showing, row: Str, added: Str) {
+  expect showing.printed == [cells_of(row)]
+  expect showing.verdict == "The frame falls at {cells_of(row)[1]}, after 1 failure."
+  expect showing.last_caption() == "{showing.verdict}{added}"
+}
+
+test "a bridge on two pins comes down, as the last pin that has a member tears out" {
+  (bridge, row, pin) = each(
+    (samples.warren_on_two_pins(), "1  122.7 N  G-H  crushed  150 N  150 N", "E"),
+    (samples.king_post(), "1  60 N  A-D  crushed  50 N  50 N", "A"),
+    (samples.hung_deck(), "1  70 N  D-B  pulled apart  70 N  70 N", "C"),
+  )
+
+  showing = checked_showing(bridge)
+  check_words(showing, row, " The pin at {pin} tears out.")
+  expect showing.drop() > 100.0
+}
+
+test "a pin tears out of a tightrope, which never stands" {
+  showing = checked_showing(samples.tightrope())
+  expect showing.verdict == "The frame can move freely from the start, so it holds no load."
+  expect showing.last_caption() == "{showing.verdict} The pin at C tears out."
+  expect showing.screens[20].joints == showing.screens[0].joints
+  expect showing.drop() > 100.0
+}
+
+test "a frame that can fold on both its pins keeps them" {
+  showing = checked_showing(samples.leaning_posts())
+  check_words(showing, "1  66.63 N  B-C  crushed  40 N  40 N", "")
+  expect showing.drop() > 100.0
+}
+
+test "an arch catches itself if it has one pin, or would only settle on the bank without its second" {
+  showing = checked_showing(samples.stiff_arch(each("roller", "pin")))
+  check_words(showing, "1  30 N  B-E  pulled apart  30 N  30 N", " What is left catches itself.")
+}
+
+test "no other pin is tried, even if it would bring the frame down" {
+  showing = checked_showing(samples.frame_of("""
+    joint A 0 0; joint B 10 0; joint C 20 0; joint D 30 0; load B
+    support A pin; support C pin; support D pin; member A B 1 1; member B C 1 1; member C D 1 1
+    """))
+  expect showing.says_it_catches_itself()
+}
+
+test "a loose part that swings away doesn't count as the frame coming down" {
+  showing = checked_showing(samples.frame_of("""
+    joint A 0 0; joint B 10 0; joint C 20 0; joint D 15 5; support A pin; support C pin; load B
+    member A B 1 1; member B C 1 1; member A D 1 1
+    """))
+  expect showing.torn_pin() == 2
 }
 
 test "a Warren, Pratt, Howe or cross-braced bridge on two pins comes down" {

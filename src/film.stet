@@ -45,6 +45,8 @@ pub fn shoot(frame: Frame, stage: Stage, breaks: [Break]) -> Film {
     }
   }
 
+  claim last Ending.new(_, _, _) returned found and found.outcome == result.outcome
+
   var shots = loading_shots(frame, stage, breaks)
   joints = shots.last()?.joints else stage.joints
   load = breaks.last()?.load else 0.0

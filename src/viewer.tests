@@ -1,5 +1,7 @@
 // Plays an animated SVG as a browser would, so that tests can look at what a student sees. It reads
 // only the picture's text, and calls nothing of the program's.
+//
+// A browser has many ways to hide a thing, so this refuses any SVG that it doesn't understand.
 import vectors { Vec3, vec2, vec3 }
 import ./frame { Point }
 
@@ -32,12 +34,19 @@ data Element {
 
 pub type Viewer { elements: List<Element>, pub readonly shots: Size }
 
+pub data NotUnderstood { part: Text }
+
 const shots_per_second = 25.0
+
+const inner_tags: List<Text> = [
+  "g", "path", "rect", "circle", "text", "use", "title", "defs", "clipPath", "linearGradient",
+  "stop",
+]
 
 pub fn Viewer.new(svg: Str) -> Viewer {
   var elements = List<Element>(), open: Size? = none, shots = 0
   for piece in svg.split('<').list()[1..] {
-    (inside, some(text)) = piece.cut('>') else panic("a tag isn't closed")
+    (inside, some(text)) = piece.cut('>') else fail NotUnderstood { part: piece }
     if inside.starts_with("/") {
       open = elements[open else panic("no element is open")].parent
       continue
@@ -45,6 +54,7 @@ pub fn Viewer.new(svg: Str) -> Viewer {
 
     tag = inside.cut(' ').0
     own = attributes(inside)
+    if not is_understood(tag, own, open is none) { fail NotUnderstood { part: inside } }
     if tag.starts_with("animate") {
       shots = 1 + ((number(own["dur"].trim_suffix("s")) * shots_per_second).round().to_int() else 0)
       edit target = elements[open else panic("nothing is animated")]
@@ -77,6 +87,51 @@ pub fn Viewer.new(svg: Str) -> Viewer {
 
   Viewer { elements, shots }
 }
+
+fn is_understood(tag: Str, own: Map<Text, Text>, is_root: Bool) -> Bool {
+  if tag is "animate" | "animateTransform" { return is_plain_animation(own) }
+  if is_root {
+    return tag == "svg"
+      and own.all((name, value) => name is "xmlns" | "viewBox" or is_plain(name, value))
+  }
+
+  inner_tags.has(tag) and own.all((name, value) => is_plain(name, value))
+}
+
+fn is_plain(name: Str, value: Str) -> Bool {
+  match name {
+    "x" | "y" | "cx" | "cy" | "r" | "rx" | "width" | "height" => value.to_float() is not none
+    "opacity" | "stroke-width" | "font-size" => value.to_float() is not none
+    "stroke" => color_in(value) is not none
+    "transform" => form_of(value) is "translate( )" | "translate( ) scale()" | "scale()"
+    "d" | "fill" | "clip-path" | "id" | "href" | "offset" | "stop-color" => true
+    "stroke-dasharray" | "stroke-linecap" | "stroke-linejoin" | "paint-order" => true
+    "font-family" | "font-weight" | "text-anchor" => true
+    else => false
+  }
+}
+
+fn is_plain_animation(own: Map<Text, Text>) -> Bool {
+  values = own["values"].split(';').list()
+  has_plain_values = match own["attributeName"] {
+    "d" => values.all(value => is_one_line(value))
+    "transform" => own.get("type") == "translate" and values.all(value => form_of(value) == " ")
+    "opacity" | "stroke" => values.all(value => is_plain(own["attributeName"], value))
+    else => false
+  }
+
+  has_plain_values and own.all((name, _) => {
+    name is "attributeName" | "type" | "calcMode" | "values" | "keyTimes" | "dur" | "repeatCount"
+  })
+}
+
+// Whether a path is a single straight line.
+pub fn is_one_line(path: Str) -> Bool { form_of(path) == "M   " and numbers_in(path).size == 4 }
+
+const number_letters = ascii_set("0123456789.-")
+
+// A value without its numbers.
+fn form_of(value: Str) -> Text { value.split_in(number_letters).list().join("") }
 
 // Everything that can be seen in this shot, in the order that it's drawn. With none, it's what a
 // viewer that can't animate shows.
@@ -138,11 +193,14 @@ const separators = ascii_set(" M()")
 
 // A color's three channels, or the numbers in any other value.
 fn numbers_in(value: Str) -> List<F64> {
-  if value.size == 7 and value.strip_prefix("#")?.parse_digits(16) is some(rgb) {
-    return [F64(rgb >> 16), F64((rgb >> 8) & 255), F64(rgb & 255)]
-  }
-
+  if color_in(value) is some(color) { return [color.x, color.y, color.z] }
   value.split_in(separators).filter_map(word => word.to_float())
+}
+
+pub fn color_in(value: Str) -> Vec3<F64>? {
+  if value.size != 7 { return none }
+  rgb = try value.strip_prefix("#")?.parse_digits(16)
+  vec3(F64(rgb >> 16), F64((rgb >> 8) & 255), F64(rgb & 255))
 }
 
 fn number(word: Str) -> F64 { word.to_float() else panic("{word} isn't a number") }
@@ -160,4 +218,28 @@ test "moves, colors and hides what's in a group" {
   expect stick.text == "stick" and stick.stroke == vec3(127.5, 0.0, 32.0)
   expect stick.points == [vec2(9.0, 5.0), vec2(6.0, 2.0)]
   expect viewer.marks(3).size == 1 and viewer.marks(none).size == 1
+}
+
+test "refuses the ways of hiding a thing that it doesn't follow" {
+  inside = each(
+    "<g display='none'/>",
+    "<g visibility='hidden'/>",
+    "<g stroke-opacity='0'/>",
+    "<g style='opacity: 0'/>",
+    "<g mask='url(#inside)'/>",
+    "<g opacity='0%'/>",
+    "<g stroke='none'/>",
+    "<g stroke-width='0.001em'/>",
+    "<g transform='rotate(180)'/>",
+    "<g xmlns='other'/>",
+    "<svg width='0'/>",
+    "<style>path \{ display: none }</style>",
+    "<!-- <g/> -->",
+    "<set attributeName='opacity' to='0'/>",
+    "<animate attributeName='stroke-width' values='8;0' keyTimes='0;1' dur='1s'/>",
+    "<animate attributeName='d' values='M0 0M1 1;M0 0M1 1' keyTimes='0;1' dur='1s'/>",
+    "<animateTransform attributeName='transform' type='scale' values='0 0;0 0' keyTimes='0;1' dur='1s'/>",
+  )
+
+  expect Viewer("<svg>{inside}</svg>") fails NotUnderstood { .. }
 }

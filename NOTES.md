@@ -48,6 +48,8 @@
   on a pin or a roller, which wouldn't test the frame.
 - A title runs to the end of its line, even past a #.
 - Two members may join the same joints. Members that cross without a joint don't touch.
+- Where members lie along each other, the later one is drawn over the earlier. In a very crowded
+  frame, a break's number can cover the members around it.
 - Loads and forces are shown to four significant digits, or to the nearest whole number if that's
   finer. A half rounds up.
 - The film lasts under half a minute, unless there are hundreds of breaks. Each is always shown by

@@ -1,5 +1,6 @@
 import ./collapse
 import ./samples { frame_of }
+import ./sight
 import ./viewer { Mark, Viewer }
 
 fn svg_of(frame: Frame) -> Text { svg(frame, collapse.load_until_it_drops(frame)) }
@@ -13,6 +14,12 @@ test "members are colored by their strain as the first one breaks" {
   drawn = svg_of(samples.roof())
   expect member_in(drawn, "A-B").contains("stroke=\"{palette.strain_color(0.16)}\"")
   expect member_in(drawn, "C-B").contains("stroke=\"#1884ff\"")
+}
+
+// This looks before any break, since a break's number is larger than the shortest of these members.
+test "the members of a crowded frame are thinner, but can still be seen" {
+  marks = Viewer(svg_of(samples.braced_bridge(each(12, 30, 100)))).marks(0)
+  expect marks.any(mark => sight.is_member(mark)) and sight.unseen_members(marks, false) == []
 }
 
 test "the failures are listed in order" {

@@ -7,6 +7,7 @@ import ./model
 import ./picture
 import ./report
 import ./samples
+import ./sight
 import ./viewer { Mark, Viewer }
 
 // What a student can read off one shot. `rows` are those of the list that are lit.
@@ -30,7 +31,7 @@ fn Screen.new(take marks: List<Mark>) -> Screen {
 
   rows =
     cells.filter(cell => cell.opacity == 1.0).map(cell => cell.text).chunks(6).map(row => copy row)
-  members = marks.filter(mark => mark.tag == "path" and mark.text.ends_with(" pushing"))
+  members = marks.filter(mark => sight.is_member(mark))
   joints = marks
     .filter(mark => mark.tag == "circle" and mark.has("fill", "#111722"))
     .map(mark => mark.origin)
@@ -163,6 +164,14 @@ fn Showing.check_members_in(self, screen: Screen, count: Size, forces: [F64]) {
     expect is_at(drawn.points[0], screen.joints[member.from])
     expect is_at(drawn.points[1], screen.joints[member.to])
     expect (drawn.stroke - color_for(forces[m], usage[m])).max_abs_component() < 3.0
+  }
+}
+
+// `check_breaks` finds each unbroken member among a shot's marks. This checks that it shows.
+fn Showing.check_members_are_seen(self) {
+  expect sight.unseen_members(@still.marks, false) == []
+  for screen in @screens {
+    expect sight.unseen_members(screen.marks, screen.rows.size == @broken.size) == []
   }
 }
 
@@ -317,6 +326,7 @@ fn checked_showing(frame: Frame) -> Showing {
   showing.check_still()
   showing.check_names()
   showing.check_members()
+  showing.check_members_are_seen()
   showing.check_remains()
   showing.check_snaps()
   showing.check_buckets()
@@ -330,6 +340,12 @@ test "the picture of a roof, a bridge or a rope tells the list's story, and then
   frame = each(samples.roof(), samples.braced_bridge(4), samples.fraying_rope(12))
 
   expect checked_showing(frame).drop() > 100.0
+}
+
+test "each member of a roof can be seen until it breaks, and the others stay in view as it falls" {
+  showing = checked_showing(samples.roof())
+  check_words(showing, "1  24 N  C-B  crushed  20 N  20 N", "")
+  for screen in showing.screens { expect sight.unseen_members(screen.marks, false) == [] }
 }
 
 test "a weight that loses two of its three sticks swings down under the third" {

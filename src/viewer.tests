@@ -6,7 +6,8 @@ import vectors { Vec3, vec2, vec3 }
 import ./frame { Point }
 
 // What one element draws at one moment. `text` is its words or its tooltip. `points` are a path's
-// corners, or else its one position. `origin` is where its groups have moved 0 0 to.
+// corners, or else its one position. `origin` is where its groups have moved 0 0 to, and `scale` is
+// how much they enlarge it. It isn't painted if it's only a definition, or a tooltip.
 pub data Mark {
   tag: Text,
   text: Text,
@@ -14,10 +15,17 @@ pub data Mark {
   opacity: F64,
   stroke: Vec3<F64>,
   origin: Point,
+  scale: F64,
   points: List<Point>,
+  is_painted: Bool,
 }
 
 pub fn Mark.has(self, name: Str, value: Str) -> Bool { @style.get(name) == value }
+
+// One of its lengths, in pixels.
+pub fn Mark.length(self, name: Str, unless_given: Str = "0") -> F64 {
+  @scale * number(@style.get(name) else unless_given)
+}
 
 // `times` are in shots, and `values` has the numbers that each time sets.
 data Animation { times: List<F64>, values: List<List<F64>>, is_discrete: Bool }
@@ -142,19 +150,24 @@ pub fn Viewer.marks(self, shot: Int?) -> List<Mark> {
 }
 
 fn Element.mark(self, earlier: [Mark?], shot: Int?) -> Mark? {
-  var opacity = 1.0, stroke = vec3(0.0, 0.0, 0.0), origin = vec2(0.0, 0.0)
+  var opacity = 1.0, stroke = vec3(0.0, 0.0, 0.0), origin = vec2(0.0, 0.0), scale = 1.0
+  var is_painted = @tag is "svg" | "g" | "path" | "rect" | "circle" | "text" | "use"
   if @parent is some(parent) {
     group = try earlier[parent]
-    (opacity, stroke, origin) = (group.opacity, group.stroke, group.origin)
+    (opacity, stroke, origin, scale) = (group.opacity, group.stroke, group.origin, group.scale)
+    is_painted = is_painted and group.is_painted and group.tag is "svg" | "g"
   }
 
   if @value("opacity", shot) is [share] { opacity *= share }
   if opacity == 0.0 { return none }
   if @value("stroke", shot) is [red, green, blue] { stroke = vec3(red, green, blue) }
-  if @value("transform", shot) is [x, y, ..] { origin += vec2(x, y) }
+  transform = @value("transform", shot)
+  if transform is [x, y, ..] { origin += vec2(x, y) * scale }
+  if transform is [times] | [_, _, times] { scale *= times }
   place = if @tag == "path" { @value("d", shot) } else { @value("x", shot) + @value("y", shot) }
-  points = List.filled_by(place.size / 2, i => origin + vec2(place[2 * i], place[2 * i + 1]))
-  Mark { tag: @tag, text: @text, style: @style, opacity, stroke, origin, points }
+  points =
+    List.filled_by(place.size / 2, i => origin + vec2(place[2 * i], place[2 * i + 1]) * scale)
+  Mark { tag: @tag, text: @text, style: @style, opacity, stroke, origin, scale, points, is_painted }
 }
 
 fn Element.value(self, name: Str, shot: Int?) -> List<F64> {

@@ -1,18 +1,7 @@
 # Notes
 
 ## Open questions
-- **Does a frame that can only swing "move freely"?** A weight that hangs from one stick can swing,
-  but doesn't fall, and the spec speaks of hanging frames. So a frame counts as moving freely when
-  no forces balance the load, or when they balance it only as a pencil balances on its point. It
-  still stands if the load pulls it back, if it only rolls along its rollers, or if the part that's
-  loose carries nothing.
-- **Should a frame that would catch itself be loaded further?** A V that loses one arm swings down
-  and hangs from the other. The test ends when it starts to move, and nothing more breaks in the
-  fall, so the animation may end with the frame still hanging. Likewise, a straight line of sticks
-  that's loaded across, or that's pushed along its length and could kink, counts as falling, though
-  it may hardly move.
-- **What is "strain"?** The spec gives members strengths but no elasticity, so strain is a member's
-  force as a share of its strength in that direction. The most overloaded member has the most.
+None.
 
 ## Rules that must always hold
 1. While the frame stands, the forces balance at every joint.
@@ -29,6 +18,14 @@
    up.
 
 ## Other rules
+- A frame moves freely when no forces balance the load, or when they balance it only as a pencil
+  balances on its point. It stands if it only swings back, rolls on its rollers, or has a loose part
+  that carries nothing.
+- The test ends when the frame starts to move, even if it would catch itself, and nothing more breaks
+  in the fall. So a V that loses one arm swings down and hangs from the other. A straight line of
+  sticks that's loaded across, or that's pushed along its length and could kink, counts as falling.
+- Strain is a member's force as a share of its strength in that direction. The most overloaded member
+  has the most.
 - Strains within one part in a billion are tied, so that rounding never settles a tie.
 - A force under a trillionth of the largest is rounding and counts as zero, unless it's over a
   millionth of the lightest load.

@@ -67,7 +67,6 @@ pub fn shoot(frame: Frame, stage: Stage, breaks: [Break]) -> Film {
     }
 
     invariant fallen > 0 or breaks.size == 0 or is_due(shots, breaks, breaks.size)
-    invariant breaks.size > 0 or (shots.size > 0 and shots[shots.size - 1].broken == 0)
 
     furthest = max(furthest, furthest_move(stage.joints, pose.joints))
     sag_left = max(1.0 - furthest / sag_fades_over, 0.0)

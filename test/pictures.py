@@ -8,14 +8,16 @@ import xml.etree.ElementTree as tree
 examples = pathlib.Path(__file__).resolve().parent.parent / "examples"
 
 
-def check(description, verdict):
+def check(description, verdict, ending=""):
     command = [os.environ["PROGRAM"], "-o", "out.svg"]
     run = subprocess.run(command, input=description, capture_output=True, text=True, check=True)
     assert run.stdout.endswith(verdict + "\n"), run.stdout
 
     picture = tree.parse("out.svg").getroot()
     texts = [text.text for text in picture.iter("{http://www.w3.org/2000/svg}text")]
-    assert verdict in texts
+
+    # The caption is above the frame, and the verdict alone is under the list.
+    assert [text for text in texts if text.startswith(verdict)] == [verdict + ending, verdict]
 
     # A browser silently ignores an animation that breaks any of these rules.
     animations = [element for element in picture.iter() if "keyTimes" in element.attrib]
@@ -44,6 +46,11 @@ def braced_grid(width, height):
 
 # By hand: half the load, 22 from the middle, is held by a top chord 9 up. 150 * 9 / 11 = 122.7.
 check((examples / "warren.txt").read_text(), "The frame falls at 122.7 N, after 1 failure.")
+check(
+    (examples / "warren.txt").read_text().replace("E roller", "E pin"),
+    "The frame falls at 122.7 N, after 1 failure.",
+    " The pin at E tears out.",
+)
 check((examples / "bridge.txt").read_text(), "The frame falls at 584.2 N, after 4 failures.")
 check((examples / "hanger.txt").read_text(), "The frame falls at 97.75 lb, after 4 failures.")
 check(
@@ -52,4 +59,8 @@ check(
 )
 
 # This has 3,675 members, many times what a contest allows.
-check(braced_grid(60, 15), "The frame falls at 198.9 N, after 58 failures.")
+check(
+    braced_grid(60, 15),
+    "The frame falls at 198.9 N, after 58 failures.",
+    " What is left catches itself.",
+)

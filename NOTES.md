@@ -1,7 +1,8 @@
 # Notes
 
 ## Open questions
-None.
+- In the cutting list, what's the strain of a member whose force shows as 0? For now it's the true
+  strain, so a very weak member that's about to break reads 0 N and 100%. The other reading is 0%.
 
 ## Rules that must always hold
 1. While the frame stands, the forces balance at every joint.
@@ -16,6 +17,9 @@ None.
    itself, and never both. The exaggerated sag doesn't count.
 8. A pin tears out only after the last listed failure, and only where the frame would otherwise stay
    up.
+9. The design that a budget chooses never exceeds that budget, never falls at a lower load than mine,
+   and differs from mine only by added layers.
+10. If I type its layers in and run without a budget, I get the same lists and picture.
 
 ## Other rules
 - A frame moves freely when no forces balance the load, or when they balance it only as a pencil
@@ -41,12 +45,24 @@ None.
   is drawn.
 - Positions run from -1e9 to 1e9, strengths and shares from 1e-9 to 1e9, and stiffness from 0.001 to
   1000. A member has to be longer than 1e-9, and than a millionth of the frame.
+- For members of sticks, the cutting list and the budget, values within one part in a billion are
+  equal. So a member that's that near to a whole number of sticks takes that many, one that would
+  buckle that near to its crushing strength is crushed, and a strength that's that near to 1e-9 or 1e9
+  is in range. A number that's typed has to be within its limits exactly.
+- Layers may be typed as any number that's whole, such as 2.0. A count of sticks has no commas.
+- A `stick` line that no member uses changes nothing.
+- In the cutting list, a force under a millionth of the load shows as 0, beside the pull strength.
+- A budget adds each layer to the first member in the list of failures that can take it. It stops when
+  none can, or when the new design's forces can't be balanced, which isn't an error. Of the designs
+  that fall within one part in a billion of the highest load, it chooses the earliest.
 - A frame needs a support, a member and a load. A joint with no members is refused, and so is a load
   on a pin or a roller, which wouldn't test the frame.
 - A title runs to the end of its line, even past a #.
 - Two members may join the same joints. Members that cross without a joint don't touch.
-- Where members lie along each other, the later one is drawn over the earlier. In a very crowded
-  frame, a break's number can cover the members around it.
+- Each added layer makes a member wider by half of its first, and by at least a pixel. A member with
+  typed strengths is as wide as one layer.
+- Where members lie along each other, the narrower one is drawn over the wider, or else the later over
+  the earlier. In a very crowded frame, a break's number can cover the members around it.
 - Loads and forces are shown to four significant digits, or to the nearest whole number if that's
   finer. A half rounds up.
 - The film lasts under half a minute, unless there are hundreds of breaks. Each is always shown by

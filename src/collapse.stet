@@ -4,13 +4,10 @@ part proofs/collapse
 import ./balance
 import ./frame { Frame, Member, Point }
 import ./statics
+import ./tie
 
 // One member's failure. `forces` and `sag` are for a load of 1, just before it broke.
 pub data Break { member: Size, load: F64, forces: List<F64>, sag: List<Point> }
-
-// Strains that are within this factor are tied, so that rounding can't choose between the two
-// halves of a symmetric bridge.
-const tie = 1.000000001
 
 // A force as a share of the member's strength in that direction.
 pub fn strain(member: Member, force: F64) -> F64 {
@@ -96,7 +93,9 @@ fn most_strained(frame: Frame, forces: [F64]) -> Size {
   }
 
   if not (strains[worst] > 0.0) { panic("a load that balances puts a force in some member") }
-  chosen = strains.find_where(value => not (strains[worst] > value * tie))
+
+  // Rounding mustn't choose between the two halves of a symmetric bridge.
+  chosen = strains.find_where(value => not tie.exceeds(strains[worst], value))
     else panic("the worst member is tied with itself")
   prove every earlier in 0..chosen { is_worse(frame, forces, worst, earlier) }
   chosen

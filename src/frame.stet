@@ -1,5 +1,6 @@
 // A flat frame of sticks that are pinned together at their ends. x runs right, and y runs up.
 import vectors { Vec2 }
+import ./sticks { Stack }
 
 pub type Point = Vec2<F64>
 
@@ -19,8 +20,15 @@ pub table Support | holds_x: Bool | holds_y: Bool {
 pub data Joint { name: Text, at: Point, support: Support = :free, share: F64 = 0.0 }
 
 // `from` and `to` are positions in the frame's joints. `pull` and `push` are the forces that break
-// the member.
-pub data Member { from: Size, to: Size, pull: Amount, push: Amount, stiffness: Stiffness = 1.0 }
+// the member. `stack` is the sticks that it's made of, or none if its strengths were typed.
+pub data Member {
+  from: Size,
+  to: Size,
+  pull: Amount,
+  push: Amount,
+  stiffness: Stiffness = 1.0,
+  stack: Stack? = none,
+}
 
 pub data Frame { title: Text, unit: Text, joints: List<Joint>, members: List<Member> }
 

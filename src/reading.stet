@@ -1,6 +1,7 @@
 // Reads a frame from its description, which README.md explains.
 import vectors { vec2 }
 import ./frame { Amount, Coordinate, Frame, Joint, Member, Stiffness, Support }
+import ./sticks { Layers, Stack, Stick }
 
 // `line` is none for a mistake in the description as a whole.
 pub data Mistake { line: Int?, message: Text }
@@ -18,6 +19,7 @@ const shortest_length = 1e-9
 type Reader {
   frame: Frame = Frame { title: "Loaded until it drops", unit: "N", joints: [], members: [] },
   joint_by_name: Map<Text, Size> = Map(),
+  stick: Stick? = none,
   line: Int = 0,
 }
 
@@ -68,8 +70,11 @@ fn Reader.read_line(edit self, line: Str) {
   match words {
     [] => {}
     ["unit", unit] => @frame.unit = unit
+    ["stick", length, pull, push, buckle] => @set_stick(length, pull, push, buckle)
     ["joint", name, x, y] => @add_joint(name, x, y)
     ["support", name, kind] => @add_support(name, kind)
+    ["member", from, to] => @add_member_of_sticks(from, to, "1")
+    ["member", from, to, layers] => @add_member_of_sticks(from, to, layers)
     ["member", from, to, pull, push] => @add_member(from, to, pull, push, "1")
     ["member", from, to, pull, push, stiffness] => @add_member(from, to, pull, push, stiffness)
     ["load", name] => @add_load(name, "1")
@@ -80,11 +85,22 @@ fn Reader.read_line(edit self, line: Str) {
 
 table form_of(keyword: Str) -> Str {
   "unit"    => "unit NAME"
+  "stick"   => "stick LENGTH PULL PUSH BUCKLE"
   "joint"   => "joint NAME X Y"
   "support" => "support JOINT KIND"
-  "member"  => "member JOINT JOINT PULL PUSH [STIFFNESS]"
+  "member"  => "member JOINT JOINT PULL PUSH [STIFFNESS], or member JOINT JOINT [LAYERS] below a stick line"
   "load"    => "load JOINT [SHARE]"
-  else      => "title, unit, joint, support, member or load"
+  else      => "title, unit, stick, joint, support, member or load"
+}
+
+fn Reader.set_stick(edit self, length: Str, pull: Str, push: Str, buckle: Str) {
+  if @stick is not none { fail @mistake("there's already a stick line") }
+  @stick = Stick {
+    length: @amount("length", length),
+    pull: @amount("strength", pull),
+    push: @amount("strength", push),
+    buckle: @amount("strength", buckle),
+  }
 }
 
 fn Reader.add_joint(edit self, name: Str, x: Str, y: Str) {
@@ -117,6 +133,18 @@ fn Reader.add_member(edit self, from: Str, to: Str, pull: Str, push: Str, stiffn
   @frame.members.push(member)
 }
 
+fn Reader.add_member_of_sticks(edit self, from: Str, to: Str, layers: Str) {
+  stick = @stick else fail @mistake("expected {form_of("member")}")
+  (start, end) = (@joint(from), @joint(to))
+  (a, b) = (@frame.joints[start].at, @frame.joints[end].at)
+
+  // The frame hasn't been moved near 0 0 yet, so a plain subtraction could cost a stick.
+  length = vec2(difference(b.x, a.x), difference(b.y, a.y)).length()
+  member = Stack { layer: stick.layer(length), layers: @layers(layers) }.member(start, end)
+    else fail @mistake("a strength is from 1e-9 to 1e9, and one of this member's wouldn't be")
+  @frame.members.push(member)
+}
+
 fn Reader.add_load(edit self, name: Str, share: Str) {
   index = @joint(name)
   if @frame.joints[index].share > 0.0 { fail @mistake("{name} already has a load") }
@@ -141,6 +169,12 @@ fn Reader.amount(self, what: Str, word: Str) -> Amount {
 
 fn Reader.stiffness(self, word: Str) -> Stiffness {
   Stiffness.of(@number(word)) else fail @mistake("a stiffness is from 0.001 to 1000, not {word}")
+}
+
+fn Reader.layers(self, word: Str) -> Layers {
+  number = @number(word)
+  if number.to_int(1, 9) is some(whole) and F64(whole) == number { return whole }
+  fail @mistake("a member has 1 to 9 whole layers, not {word}")
 }
 
 fn Reader.mistake(self, message: Str) -> Mistake { Mistake { line: @line, message } }

@@ -64,8 +64,16 @@ test "positions of any size can be subtracted" (a: Coordinate, b: Coordinate) {
 
 test "a mistake in a line is named with its number" {
   (line, message) = each(
-    ("beam A B", "expected title, unit, joint, support, member or load"),
-    ("member A B 5", "expected member JOINT JOINT PULL PUSH [STIFFNESS]"),
+    ("beam A B", "expected title, unit, stick, joint, support, member or load"),
+    (
+      "member A B 5",
+      "expected member JOINT JOINT PULL PUSH [STIFFNESS], or member JOINT JOINT [LAYERS] below a stick line",
+    ),
+    ("stick 4 100 60", "expected stick LENGTH PULL PUSH BUCKLE"),
+    ("stick 0 100 60 25", "a length is from 1e-9 to 1e9, not 0"),
+    ("stick 4 2e9 60 25", "a strength is from 1e-9 to 1e9, not 2e9"),
+    ("stick 4 100 -1 25", "a strength is from 1e-9 to 1e9, not -1"),
+    ("stick 4 100 60 1e-10", "a strength is from 1e-9 to 1e9, not 1e-10"),
     ("joint A 1 1", "there's already a joint A"),
     ("joint D 1 up", "up isn't a number"),
     ("joint D 1e10 0", "a position is from -1e9 to 1e9, not 1e10"),
@@ -81,6 +89,36 @@ test "a mistake in a line is named with its number" {
   )
 
   expect mistake_in("{triangle}\n{line}") == "line 13: {message}"
+}
+
+test "a member of sticks has one layer unless it's given more, and may be among typed members" {
+  members =
+    read_frame("stick 4 100 60 25\n{triangle}\nmember A B\nmember A C 9\nmember C B 2.0").members
+  expect members[..3] == read_frame(triangle).members
+  expect members[3..].filter_map(member => member.stack?.layers) == [1, 9, 2]
+}
+
+test "the stick comes once, above any member that uses it" {
+  expect mistake_in("stick 1 1 1 1\nstick 1 1 1 1") == "line 2: there's already a stick line"
+  expect mistake_in("{triangle}\nmember A B\nstick 1 1 1 1").starts_with("line 13: expected member")
+}
+
+test "a member has 1 to 9 whole layers" {
+  word = each("0", "10", "-1", "2.5", "9.5", "1e99")
+  expect mistake_in("{triangle}\nstick 4 100 60 25\nmember A B {word}")
+    == "line 14: a member has 1 to 9 whole layers, not {word}"
+}
+
+test "a strength that's worked out to be out of range is a mistake on its member's line" {
+  stick = each("8 500000001 1 1", "8 1 6e8 1e9", "2 1 1 1e-9", "1e-9 1 1 1")
+  expect mistake_in("{triangle}\nstick {stick}\nmember A B 2\nnonsense")
+    == "line 14: a strength is from 1e-9 to 1e9, and one of this member's wouldn't be"
+}
+
+test "a member of sticks may be as long or as short as can be typed" {
+  corners = "stick 1e-9 1 1 1e9\njoint A -1e9 -1e9\njoint B 1e9 1e9\nsupport A pin\nload B"
+  expect mistake_in("{corners}\nmember A B 9").starts_with("line 6: a strength is")
+  expect mistake_in("{corners}\nmember A A 9") == "member A-A has both ends at the same place"
 }
 
 test "a frame that can't be tested is refused" {
@@ -104,4 +142,6 @@ test "a number that isn't finite is refused" {
   word = each("nan", "inf", "-inf", "1e999")
   line = each("joint D 0 {word}", "member A B {word} 1", "member A B 1 1 {word}", "load A {word}")
   expect mistake_in("{triangle}\n{line}").starts_with("line 13: ")
+  expect mistake_in("stick {word} 1 1 1").starts_with("line 1: ")
+  expect mistake_in("{triangle}\nstick 4 1 1 1\nmember A B {word}").starts_with("line 14: ")
 }

@@ -13,7 +13,7 @@ pub fn rows(frame: Frame, breaks: [Break]) -> List<List<Text>> {
     member = frame.members[step.member]
     force = step.forces[step.member] * step.load
     (failure, strength) = if force < 0.0 {
-      ("crushed", member.push)
+      (if member.stack?.buckles() == true { "buckled" } else { "crushed" }, member.push)
     } else {
       ("pulled apart", member.pull)
     }

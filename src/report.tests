@@ -24,6 +24,16 @@ test "a member that's pushed is crushed" {
     == [["1", "24 N", "C-B", "crushed", "20 N", "20 N"]]
 }
 
+test "a member of sticks buckles only if it's pushed, and that takes less than crushing it" {
+  (stick, failure) =
+    each(("4 100 60 25", "buckled"), ("4 100 10 25", "crushed"), ("4 1 60 25", "pulled apart"))
+  roof = samples.frame_of("""
+    stick {stick}; joint A 0 0; joint B 8 0; joint C 4 3; support A pin; support B roller; load C
+    member A B; member A C; member C B
+    """)
+  expect rows(roof, collapse.load_until_it_drops(roof)).map(row => row[3]) == [failure]
+}
+
 test "a member that breaks at its strength shows a force that's the same" {
   roof = samples.frame_of("""
     joint A 0 0; joint B 8 0; joint C 4 11; support A pin; support B roller; load C

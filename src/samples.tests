@@ -16,6 +16,14 @@ pub fn roof() -> Frame {
     """)
 }
 
+// The same roof in sticks. C-B buckles at a push of 16, and A-C is crushed at 120.
+pub fn roof_of_sticks() -> Frame {
+  frame_of("""
+    stick 4 100 60 25; joint A 0 0; joint B 8 0; joint C 4 3
+    support A pin; support B roller; load C; member A B; member A C 2; member C B
+    """)
+}
+
 // A weight that hangs from three sticks, with these strengths in pulling. The middle one is 4 long
 // and the others are 5, so under a load of 253 the middle one takes 125, and the others 80 each.
 pub fn fan(left: F64, middle: F64, right: F64) -> Frame {

@@ -77,6 +77,9 @@ pub fn load_until_it_drops(frame: Frame) -> List<Break> {
   }
 }
 
+// A frame that can move freely from the start holds nothing.
+pub fn falling_load(breaks: [Break]) -> F64 { breaks.last()?.load else 0.0 }
+
 fn most_strained(frame: Frame, forces: [F64]) -> Size {
   require forces.size == frame.members.size, forces.size > 0
 

@@ -3,9 +3,11 @@ import cli
 import io
 import system
 import ./collapse
+import ./cutting
 import ./picture
 import ./reading
 import ./report
+import ./sticks
 
 // Loads a model bridge or hanging frame until it drops.
 data Options {
@@ -41,12 +43,18 @@ fn write(path: Path?, text: Str) {
 }
 
 fn run(options: Options) {
-  // The list and the picture are both of the frame that was read, with all of its breaks.
+  // The lists and the picture are all of the frame that was read, with all of its breaks.
   claim before collapse.load_until_it_drops(loaded) {
     last reading.read_frame(_) returned described and identical(loaded, described)
   }
 
   claim before report.text(listed, steps) {
+    last collapse.load_until_it_drops(loaded) returned found
+      and identical(listed, loaded)
+      and identical(steps, found)
+  }
+
+  claim before cutting.text(listed, steps) {
     last collapse.load_until_it_drops(loaded) returned found
       and identical(listed, loaded)
       and identical(steps, found)
@@ -70,7 +78,9 @@ fn run(options: Options) {
     if output.path() is none { return }
   }
 
-  write(none, report.text(frame, breaks))
+  var lists = report.text(frame, breaks)
+  if sticks.are_in(frame) { lists += "\n{cutting.text(frame, breaks)}" }
+  write(none, lists)
 }
 
 fn report_error(exit_code: u8, message: Str) -> u8 {

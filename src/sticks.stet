@@ -1,5 +1,5 @@
 // Members that are glued up from layers of craft sticks.
-import ./frame { Amount, Member }
+import ./frame { Amount, Frame, Member }
 import ./tie { exceeds }
 
 pub type Layers = Int where 1 <= it <= 9
@@ -22,6 +22,8 @@ pub fn Stick.layer(self, length: F64) -> Layer {
     sticks: whole.to_int() else panic("no member is 3e18 sticks long"),
   }
 }
+
+pub fn Stack.sticks(self) -> Int { @layers * @layer.sticks }
 
 fn Stack.crushing_push(self) -> F64 { F64(@layers) * @layer.push }
 
@@ -46,4 +48,13 @@ pub fn Stack.member(self, from: Size, to: Size) -> Member? {
 fn strength(value: F64) -> Amount? {
   if exceeds(value, 1e9) or exceeds(1e-9, value) { return none }
   Amount.of(value.clamp(1e-9, 1e9))
+}
+
+pub fn are_in(frame: Frame) -> Bool { frame.members.any(member => member.stack is not none) }
+
+pub fn used_by(frame: Frame) -> Int { frame.members.sum(member => member.stack?.sticks() else 0) }
+
+// Unlike `with_noun`, this adds no commas, since the lists' figures have none.
+pub fn counted(count: Int) -> Text {
+  if count == 1 { "1 stick" } else { "{count} sticks" }
 }

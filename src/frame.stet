@@ -30,6 +30,9 @@ pub data Member {
   stack: Stack? = none,
 }
 
+// A member with typed strengths counts as one layer.
+pub fn Member.layers(self) -> Int { @stack?.layers else 1 }
+
 pub data Frame { title: Text, unit: Text, joints: List<Joint>, members: List<Member> }
 
 // The vector from a member's first joint to its second.

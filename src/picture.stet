@@ -138,13 +138,22 @@ fn Picture.changing_text(self, texts: [Text]) -> List<Html> {
   parts
 }
 
+// The widest go first, so that they can't hide the others.
 fn Picture.members(self) -> List<Html> {
-  List.filled_by(@frame.members.size, index => @member(index))
+  indexes: List<Size> = List.filled_by(@frame.members.size, index => index)
+  indexes.sorted_by(index => -@frame.members[index].layers()).map(index => @member(index))
+}
+
+// Draws a member, or its halves, as wide as its layers make it.
+fn Picture.widened(self, member: Member, take drawn: Html) -> Html {
+  if member.layers() == 1 { return drawn }
+  "<g stroke-width='{pixels(@stage.width_of(member))}'>{drawn}</g>\n"
 }
 
 fn Picture.member(self, index: Size) -> Html {
   member = @frame.members[index]
   still = @shots[@poster]
+  layers = if member.stack is some(stack) { "{stack.layers.with_noun("layer")}, " } else { "" }
   strengths =
     "{report.amount(@frame, member.pull)} pulling, {report.amount(@frame, member.push)} pushing"
   var motion: List<Html> = [
@@ -156,10 +165,10 @@ fn Picture.member(self, index: Size) -> Html {
     motion.push(tracks.shown(0, @shot_after(before + 1), @shots.size))
   }
 
-  """
-    <path d="{line(still.joints[member.from], still.joints[member.to])}" stroke="{palette.strain_color(still.strains[index])}"><title>{@frame.name_of(member)}: {strengths}</title>{motion}</path>
+  @widened(member, """
+    <path d="{line(still.joints[member.from], still.joints[member.to])}" stroke="{palette.strain_color(still.strains[index])}"><title>{@frame.name_of(member)}: {layers}{strengths}</title>{motion}</path>
 
-    """
+    """)
 }
 
 fn Picture.stubs(self) -> List<Html> {
@@ -175,7 +184,10 @@ fn Picture.stubs(self) -> List<Html> {
     }
 
     parts.push(
-      "<g opacity='0' stroke='#8a7350' stroke-linecap='butt'>{@shown_after(index + 1)}{halves}</g>\n"
+      @widened(
+        member,
+        "<g opacity='0' stroke='#8a7350' stroke-linecap='butt'>{@shown_after(index + 1)}{halves}</g>\n",
+      )
     )
     parts.push(@flash(member, snap))
   }
@@ -189,7 +201,7 @@ fn Picture.flash(self, member: Member, snap: Size) -> Html {
   at = joints[member.from].mix(joints[member.to], 0.5)
   rays = List.filled_by(10, ray => {
     angle = (36.0 * F64(ray)).to_radians()
-    reach = vec2(angle.cos(), angle.sin()) * (@stage.stick_width + 3.0)
+    reach = vec2(angle.cos(), angle.sin()) * (@stage.width_of(member) + 3.0)
     line(at + reach, at + reach * if ray % 2 == 0 { 3.2 } else { 2.2 })
   })
 

@@ -22,6 +22,36 @@ test "the members of a crowded frame are thinner, but can still be seen" {
   expect marks.any(mark => sight.is_member(mark)) and sight.unseen_members(marks, false) == []
 }
 
+fn members_of(frame: Frame) -> List<Mark> {
+  Viewer(svg_of(frame)).marks(none).filter(mark => sight.is_member(mark))
+}
+
+test "a tooltip gives the layers, and a narrow member is drawn over a wide one" {
+  strands = frame_of("""
+    stick 1 50 10 10; joint A 0 1; joint B 0 0; support A pin; load B
+    member A B; member A B 7 3; member A B 9
+    """)
+  expect members_of(strands).map(mark => (mark.text, mark.length("stroke-width"))) == [
+    ("A-B: 9 layers, 450 N pulling, 90 N pushing", 25.0),
+    ("A-B: 1 layer, 50 N pulling, 10 N pushing", 5.0),
+    ("A-B: 7 N pulling, 3 N pushing", 5.0),
+  ]
+}
+
+test "even in a crowded frame, each layer adds a pixel" {
+  shape = samples.braced_bridge(60)
+  layers: List<Int?> = List.filled_by(shape.members.size, m => some(m % 9 + 1))
+  crowded = frame_of(samples.Design { shape, stick: (1.0, 50.0, 10.0, 10.0), layers }.description())
+  for mark in members_of(crowded) {
+    expect mark.length("stroke-width") == F64(sight.layers_of(mark))
+  }
+}
+
+test "the picture has no cutting list" {
+  drawn = svg_of(samples.roof_of_sticks())
+  expect not drawn.contains("Layers") and not drawn.contains("per stick")
+}
+
 test "the failures are listed in order" {
   drawn = svg_of(samples.fan(500.0, 125.0, 400.0))
   var rest = drawn[..]

@@ -177,6 +177,40 @@ pub fn random_frame(seed: u64) -> Frame {
   frame_of(text)
 }
 
+// A description in parts. `stick` is its line's four numbers. `layers` has one for each of
+// `shape`'s members, or none for one that keeps its typed strengths.
+pub data Design { shape: Frame, stick: (F64, F64, F64, F64), layers: List<Int?> }
+
+pub fn Design.description(self) -> Text {
+  var text = "stick {@stick.0} {@stick.1} {@stick.2} {@stick.3}\n"
+  for joint in @shape.joints {
+    text += "joint {joint.name} {joint.at.x} {joint.at.y}\n"
+    if joint.support is not :free { text += "support {joint.name} {joint.support.name}\n" }
+    if joint.share > 0.0 { text += "load {joint.name} {joint.share}\n" }
+  }
+
+  for m, member in @shape.members {
+    typed = "{member.pull} {member.push} {member.stiffness}"
+    made = if @layers[m] is some(layers) { "{layers}" } else { typed }
+    text += "member {@shape.joints[member.from].name} {@shape.joints[member.to].name} {made}\n"
+  }
+
+  text
+}
+
+// A random frame, with its first member and most of the others made of sticks.
+pub fn random_design(seed: u64, most_layers: Int) -> Design {
+  var rng = random.new(seed +% 1)
+  shape = random_frame(seed)
+  (length, buckle) = (F64(rng.between(1, 4)), F64(10 * rng.between(1, 6)))
+  var layers = List<Int?>()
+  for m in 0..shape.members.size {
+    layers.push(if m == 0 or rng.chance(0.85) { rng.between(1, most_layers) } else { none })
+  }
+
+  Design { shape, stick: (length, 30.0, 20.0, buckle), layers }
+}
+
 // A few joints on a narrow grid, with few members and supports, so that many of these hang, roll,
 // topple or are poised.
 pub fn flimsy_frame(seed: u64) -> Frame {

@@ -9,6 +9,7 @@ import ./viewer { Mark, Viewer }
 // In pixels. A member that's thicker would hide the others.
 const thinnest = 1.0
 const thickest = 10.0
+const per_added_layer = 2.0
 
 // In steps of red, green or blue.
 const least_contrast = 100.0
@@ -28,6 +29,12 @@ fn Area.has(self, at: Point) -> Bool {
 data Patch { order: Size, area: Area, color: Vec3<F64>? }
 
 pub fn is_member(mark: Mark) -> Bool { mark.tag == "path" and mark.text.ends_with(" pushing") }
+
+// The layers that a member's tooltip gives, or else 1.
+pub fn layers_of(member: Mark) -> Int {
+  (before, some(_)) = member.text.cut_text(" layer") else return 1
+  before.cut_last(' ').1?.to_int() else panic("the layers aren't a number")
+}
 
 // The tooltips of the members that are among these marks, but can't be seen. In a fall, a member
 // may leave the picture.
@@ -63,7 +70,9 @@ fn is_solid_line(mark: Mark) -> Bool {
   mark.is_painted
     and mark.opacity == 1.0
     and viewer.is_one_line(mark.style["d"])
-    and thinnest <= mark.length("stroke-width", "1") <= thickest
+    and thinnest
+      <= mark.length("stroke-width", "1")
+      <= thickest + per_added_layer * F64(layers_of(mark) - 1)
     and not mark.style.has("stroke-dasharray")
     and not mark.style.has("clip-path")
 }

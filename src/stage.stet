@@ -1,7 +1,8 @@
 // Places a frame in the picture, with something for each support to rest on and a bucket for each
 // load. Everything here is in pixels, and y runs down.
 import vectors { vec2 }
-import ./frame { Frame, Point }
+import ./frame { Frame, Member, Point }
+import ./sticks
 
 pub const width = 960.0
 pub const ceiling = 104.0
@@ -66,9 +67,16 @@ pub fn Stage.new(frame: Frame) -> Stage {
   }
 
   usual_length = frame.members.sum(member => frame.span(member).length()) / F64(frame.members.size)
-  stick_width = (usual_length * scale / 14.0).clamp(1.0, 8.0)
+
+  // A single stick is drawn narrower, to leave room for nine layers.
+  widest = if sticks.are_in(frame) { 5.0 } else { 8.0 }
+  stick_width = (usual_length * scale / 14.0).clamp(1.0, widest)
   label_sides = clearest_sides(frame, joints, mounts)
   Stage { joints, label_sides, mounts, buckets, floor, stick_width }
+}
+
+pub fn Stage.width_of(self, member: Member) -> F64 {
+  @stick_width + F64(member.layers() - 1) * max(@stick_width / 2.0, 1.0)
 }
 
 // A support is on a wall if it's a slider or is in line with another above or below it, on the

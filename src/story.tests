@@ -86,10 +86,10 @@ fn cells_of(line: Str) -> List<Text> {
   line.split_text("  ").filter(cell => not cell.is_blank()).map(cell => "{cell.trim()}")
 }
 
-// The members that the list leaves whole after this many breaks.
+// The members that the list leaves whole after this many breaks, in the order that they're drawn.
 fn Showing.left_after(self, count: Size) -> List<Size> {
   all: List<Size> = List.filled_by(@frame.members.size, m => m)
-  all.filter(m => not @broken[..count].has(m))
+  all.filter(m => not @broken[..count].has(m)).sorted_by(m => -@frame.members[m].layers())
 }
 
 fn Showing.joints_where(self, is_wanted: fn(Joint) -> Bool) -> List<Size> {
@@ -164,6 +164,28 @@ fn Showing.check_members_in(self, screen: Screen, count: Size, forces: [F64]) {
     expect is_at(drawn.points[0], screen.joints[member.from])
     expect is_at(drawn.points[1], screen.joints[member.to])
     expect (drawn.stroke - color_for(forces[m], usage[m])).max_abs_component() < 3.0
+  }
+}
+
+// A tooltip gives a member's layers, and more of them are plainly wider. A broken member's halves
+// are as wide as it was.
+fn Showing.check_layers(self) {
+  halves = @screens[@screens.size - 1].paths("#8a7350")
+  for index, m in @left_after(0) {
+    (member, drawn) = (@frame.members[m], @still.members[index])
+    expect drawn.text.contains(" layer") == (member.stack is not none)
+    expect sight.layers_of(drawn) == (member.stack?.layers else 1)
+    width = drawn.length("stroke-width")
+    for other in @still.members {
+      added = sight.layers_of(drawn) - sight.layers_of(other)
+      other_width = other.length("stroke-width")
+      if added == 0 { expect width == other_width }
+      if added > 0 { expect width >= max(other_width + 0.99, other_width * 1.1) }
+    }
+
+    if @broken.find(m) is some(at) {
+      for half in halves[2 * at..2 * at + 2] { expect half.length("stroke-width") == width }
+    }
   }
 }
 
@@ -255,7 +277,9 @@ fn Showing.check_shape(self) {
     }
 
     for index, m in @left_after(@broken.size) {
-      (drawn, real) = (length_of(screen.members[index]), length_of(whole.members[m]))
+      member = @frame.members[m]
+      drawn = length_of(screen.members[index])
+      real = (whole.joints[member.to] - whole.joints[member.from]).length()
       sagged = if moves.any(move => move > 100.0) { real } else { length_of(start.members[index]) }
       expect min(real, sagged) - 4.0 <= drawn <= max(real, sagged) + 4.0
     }
@@ -326,6 +350,7 @@ fn checked_showing(frame: Frame) -> Showing {
   showing.check_still()
   showing.check_names()
   showing.check_members()
+  showing.check_layers()
   showing.check_members_are_seen()
   showing.check_remains()
   showing.check_snaps()
@@ -406,6 +431,23 @@ fn check_words(showing: Showing, row: Str, added: Str) {
   expect showing.printed == [cells_of(row)]
   expect showing.verdict == "The frame falls at {cells_of(row)[1]}, after 1 failure."
   expect showing.last_caption() == "{showing.verdict}{added}"
+}
+
+test "the picture of a roof of sticks says that it buckled, as the list does" {
+  check_words(checked_showing(samples.roof_of_sticks()), "1  19.2 N  C-B  buckled  16 N  16 N", "")
+}
+
+test "a caption says that a member buckled, if the frame outlasts it" {
+  showing = checked_showing(samples.frame_of("""
+    stick 1 100 100 10; joint A 0 0; joint B 0 1; joint C 0 2; support A pin; support C pin
+    support B slider; load B; member A B 2; member B C 3
+    """))
+  expect showing.screens.any(screen => screen.caption == "A-B was buckled at 200 N.")
+}
+
+test "the picture of a random frame of sticks tells the list's story" (seed: u64) {
+  set_time_limit(120s)
+  _ = checked_showing(samples.frame_of(samples.random_design(seed, 9).description()))
 }
 
 test "a bridge on two pins comes down, as the last pin that has a member tears out" {

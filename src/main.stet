@@ -2,22 +2,30 @@
 import cli
 import io
 import system
+import ./budget { Budget }
 import ./collapse
 import ./cutting
+import ./frame { Frame }
 import ./picture
 import ./reading
 import ./report
+import ./statics
 import ./sticks
 
 // Loads a model bridge or hanging frame until it drops.
 data Options {
   file: cli.File?,       // the frame's description, which is otherwise read from standard input
   svg: cli.FileOrDash?,  // save the picture here, or with -, print it in place of the list
+  budget: Budget?,       // thicken the frame, using at most this many sticks in all
 }
 
-Options is cli.Cli { file as "FILE", svg as "-o --svg SVG" }
+Options is cli.Cli {
+  file as "FILE", svg as "-o --svg SVG", budget as "--budget N"
+}
 
 type Failure = bad_frame(Text) | bad_file(Text) | write_failed(Text)
+
+const unsolved = "the frame's forces can't be worked out accurately enough to balance"
 
 fn read_text(file: cli.File?) -> Text {
   bytes = io.reader_or_stdin(file?.path()).read_all() catch e { fail Failure.bad_file("{e}") }
@@ -42,36 +50,57 @@ fn write(path: Path?, text: Str) {
   io.save_or_print(path, add => add(text)) catch e { fail Failure.write_failed("{e}") }
 }
 
+// The design to show, which is the one described unless there's a budget.
+fn choose_design(take described: Frame, limit: Budget?) -> Frame {
+  most = limit else return described
+  budget.best_design(described, most) catch e {
+    fail Failure.bad_frame(match e {
+      budget.Refusal(:no_sticks) => "a budget needs a member that's made of sticks"
+      budget.Refusal(:over_budget(used)) =>
+        "the frame already uses {sticks.counted(used)}, which is over the budget of {most}"
+      statics.Unsolved(_) => unsolved
+    })
+  }
+}
+
 fn run(options: Options) {
-  // The lists and the picture are all of the frame that was read, with all of its breaks.
-  claim before collapse.load_until_it_drops(loaded) {
-    last reading.read_frame(_) returned described and identical(loaded, described)
+  // The design is chosen from the frame that was read, and by the budget that was given.
+  claim before choose_design(given, limit) {
+    last reading.read_frame(_) returned described
+      and identical(given, described)
+      and limit == options.budget
   }
 
+  // The lists and the picture are all of that design, with all of its breaks.
   claim before report.text(listed, steps) {
     last collapse.load_until_it_drops(loaded) returned found
       and identical(listed, loaded)
+      and last choose_design(_, _) returned chosen
+      and identical(loaded, chosen)
       and identical(steps, found)
   }
 
   claim before cutting.text(listed, steps) {
     last collapse.load_until_it_drops(loaded) returned found
       and identical(listed, loaded)
+      and last choose_design(_, _) returned chosen
+      and identical(loaded, chosen)
       and identical(steps, found)
   }
 
   claim before picture.svg(drawn, steps) {
     last collapse.load_until_it_drops(loaded) returned found
       and identical(drawn, loaded)
+      and last choose_design(_, _) returned chosen
+      and identical(loaded, chosen)
       and identical(steps, found)
   }
 
   text = read_text(options.file)
-  frame = reading.read_frame(text) catch e { fail Failure.bad_frame(e.describe()) }
+  mine = reading.read_frame(text) catch e { fail Failure.bad_frame(e.describe()) }
   check_description_is_kept(options.svg?.path(), text)
-  breaks = collapse.load_until_it_drops(frame) catch _ {
-    fail Failure.bad_frame("the frame's forces can't be worked out accurately enough to balance")
-  }
+  frame = choose_design(mine, options.budget)
+  breaks = collapse.load_until_it_drops(frame) catch _ { fail Failure.bad_frame(unsolved) }
 
   if options.svg is some(output) {
     write(output.path(), picture.svg(frame, breaks))

@@ -1,0 +1,65 @@
+import ./samples { frame_of }
+import ./statics
+
+fn layers_for(description: Str, budget: Budget) -> List<Int> {
+  best_design(frame_of(description), budget).members.map(member => member.layers())
+}
+
+// Each layer takes two sticks.
+const hook = "stick 1 50 10 10; joint A 0 2; joint B 0 0; support A pin; load B; member A B"
+
+test "a layer is added only if all of its sticks fit, and never a tenth" {
+  (budget, layers) = each((2, 1), (3, 1), (4, 2), (17, 8), (18, 9), (10_000, 9))
+  expect layers_for(hook, budget) == [layers]
+}
+
+test "no layer is added that would take a strength out of range" {
+  expect layers_for(hook.replace("50 10 10", each("3e8 10 10", "50 3e8 1e9")), 100) == [3]
+}
+
+test "a member whose layer doesn't fit is passed over for the next one to break" {
+  // The post under B buckles first, and a layer of it takes three sticks.
+  propped = """
+    stick 1 50 10 10; joint A 0 -3; joint B 0 0; joint C 0 1; support A pin; support C pin; load B
+    member A B; member C B
+    """
+  expect layers_for(propped, 6) == [1, 3]
+}
+
+// Four layers would hold until C-D breaks, and D's load is too light to tell what happens then.
+test "the search stops at a design that can't be balanced, unless that's the one described" {
+  hooks = """
+    stick 1 3e6 1 1; joint A 0 1; joint B 0 0; joint C 1 1; joint D 1 0; load B 1e9; load D 1e-7
+    support A pin; support C pin; support B slider; support D slider; member C D 1e-9 1; member A B
+    """
+  expect layers_for(hooks, 100) == [1, 3]
+  expect layers_for("{hooks} 4", 100) fails statics.Unsolved {}
+}
+
+test "a layer that gains nothing isn't kept, unless later ones make it worth while" {
+  vee = """
+    stick 5 50 10 10; joint A -3 4; joint B 3 4; joint C 0 0; support A pin; support B pin; load C
+    member A C; member B C
+    """
+  expect layers_for(vee, 3) == [1, 1]
+  expect layers_for(vee, 4) == [2, 2]
+  expect layers_for(vee, 5) == [2, 2]
+}
+
+fn chosen_among(loads: [F64]) -> Text {
+  trials = List.filled_by(loads.size, at => {
+    Trial { design: Frame { ..samples.roof(), title: "{at}" }, load: loads[at] }
+  })
+
+  var leaders = copy trials[..1]
+  for trial in trials[1..] { enter(edit leaders, trial) }
+  leaders[0].design.title
+}
+
+test "the earliest design that's tied with the strongest is chosen" {
+  expect chosen_among([5.0, 4.0, 0.0]) == "0"
+  expect chosen_among([1.0, 3.0, 2.0, 3.0]) == "1"
+  expect chosen_among([1.0, 1.0000000007]) == "0"
+  expect chosen_among([1.0, 1.0000000007, 1.0000000014]) == "1"
+  expect chosen_among([1.0, 1.0000000007, 1.0000000014, 1.0000000028]) == "3"
+}

@@ -1,5 +1,6 @@
 import ./samples { frame_of }
 import ./statics
+import ./workshop
 
 fn layers_for(description: Str, budget: Budget) -> List<Int> {
   best_design(frame_of(description), budget).members.map(member => member.layers())
@@ -62,4 +63,26 @@ test "the earliest design that's tied with the strongest is chosen" {
   expect chosen_among([1.0, 1.0000000007]) == "0"
   expect chosen_among([1.0, 1.0000000007, 1.0000000014]) == "1"
   expect chosen_among([1.0, 1.0000000007, 1.0000000014, 1.0000000028]) == "3"
+}
+
+// Returns the load of each design that the plain search tried.
+fn check_against_workshop(seed: u64, spare: Int) -> List<F64> {
+  mine = samples.random_design(seed, 3)
+  budget = workshop.all_sticks(mine) + spare
+  trials = workshop.trials(mine, budget)
+  expect best_design(frame_of(mine.description()), budget)
+    == frame_of(workshop.chosen(trials).description())
+  trials.map(trial => trial.1)
+}
+
+type Spare = Int where 0 <= it <= 200
+
+test "chooses the design that a plain search does" (seed: u64, spare: Spare) {
+  _ = check_against_workshop(seed, spare)
+}
+
+test "agrees with the plain search on frames that thickening weakens" {
+  searches = List.filled_by(200, seed => check_against_workshop(u64(seed), 30))
+  expect searches.count(loads => loads.any(load => load > 1.01 * loads[loads.size - 1])) >= 10
+  expect searches.count(loads => loads.any(load => load < 0.99 * loads[0])) >= 3
 }

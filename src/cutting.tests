@@ -1,4 +1,6 @@
+import ./model
 import ./samples { frame_of }
+import ./workshop
 
 fn text_for(frame: Frame) -> Text { text(frame, collapse.load_until_it_drops(frame)) }
 
@@ -67,4 +69,29 @@ test "a unit or a joint's name can't send codes to the terminal" {
   var roof = Frame { ..samples.roof_of_sticks(), unit: "\u{1b}c" }
   roof.joints[2].name = "\u{1b}[2J"
   expect not text_for(roof).has(27)
+}
+
+fn is_shown(cell: Str, value: F64) -> Bool {
+  shown = cell.strip_suffix(" N")?.to_float() else return false
+  shown.is_near(value, 0.000501 * value.abs())
+}
+
+test "each row gives the plain model's sticks, force, strength and strain" (seed: u64) {
+  design = samples.random_design(seed, 9)
+  (whole, typed) = (frame_of(design.description()), workshop.typed(design))
+  expect sticks.used_by(whole) == workshop.all_sticks(design)
+  first = collapse.load_until_it_drops(whole).first() else return
+  forces = model.solve(typed, []).forces else panic("it stands until the first break")
+  usage = model.usage(typed, forces, first.load)
+  for m, member in typed.members {
+    [name, layers, count, force, strength, strain] =
+      row(whole, first, m) else panic("a row has six cells")
+    pull = if forces[m].abs() < 1e-6 { 0.0 } else { forces[m] * first.load }
+    expect name == "{member.from}-{member.to}" and layers.to_int() == design.layers[m]
+    expect (count.to_int() else 0) == workshop.sticks_in(design, m)
+    expect is_shown(force, pull)
+    expect is_shown(strength, if pull < 0.0 { member.push } else { member.pull })
+    percent = strain.strip_suffix("%")?.to_int() else panic("{strain} isn't a whole percentage")
+    expect F64(percent).is_near(100.0 * usage[m], 0.500001)
+  }
 }

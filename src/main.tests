@@ -1,5 +1,7 @@
 // These tests run the real main on a simulated machine.
 import server/scenarios { CommandResult, read_file, run_command, write_file }
+import ./samples
+import ./workshop
 
 const hook = """
   title Hook
@@ -318,5 +320,21 @@ test "a budget is a whole number from 1 to 10000" with scenarios {
     expect bad.exit_code == 2 and bad.stdout == ""
     expect run_on("--budget 10000", small_roof).exit_code == 0
     expect run_on("--budget 1", "stick 1 1 1 1; {hook}; member top end").exit_code == 0
+  })
+}
+
+// Rule 10. The layers are copied from the cutting list, as a student would.
+test "typing the chosen layers in gives the same lists and picture" (seed: u64) with scenarios {
+  set_time_limit(120s)
+  with_tool(() => {
+    var design = samples.random_design(seed, 3)
+    chosen = run_on("--budget {workshop.all_sticks(design) + 25} -o a.svg", design.description())
+    expect chosen.exit_code == 0
+    if chosen.stdout.cut_text("Strain\n").1 is some(rows) {
+      design.layers = rows.lines()[..design.layers.size].map(row => row.words().get(1)?.to_int())
+    }
+
+    expect run_on("-o b.svg", design.description()) == chosen
+    expect read_file("b.svg") == read_file("a.svg")
   })
 }

@@ -52,6 +52,11 @@ fn write(path: Path?, text: Str) {
 
 // The design to show, which is the one described unless there's a budget.
 fn choose_design(take described: Frame, limit: Budget?) -> Frame {
+  claim if succeeds and limit is none { identical(result, old described) }
+  claim if succeeds and limit is some(most) {
+    identical(result, budget.best_design(old described, most))
+  }
+
   most = limit else return described
   budget.best_design(described, most) catch e {
     fail Failure.bad_frame(match e {

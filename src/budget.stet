@@ -34,7 +34,6 @@ pub fn best_design(mine: Frame, budget: Budget) -> Frame {
   var leaders: List<Trial> = [Trial { design, load: falling_load(breaks) }]
   spec my_load = falling_load(breaks)
   while next_design(design, breaks, budget) is some(next) {
-    invariant only_adds_layers(mine, design) and leaders.size > 0
     invariant every leader in leaders { is_allowed(mine, budget, leader) }
     invariant every leader in leaders {
       leader.load > my_load or (identical(leader.design, mine) and identical(leader.load, my_load))

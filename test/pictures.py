@@ -2,16 +2,18 @@
 """Runs the built program on the examples and on a large bridge, and reads each SVG as XML."""
 import os
 import pathlib
+import re
 import subprocess
 import xml.etree.ElementTree as tree
 
 examples = pathlib.Path(__file__).resolve().parent.parent / "examples"
 
 
-def check(description, verdict, ending=""):
-    command = [os.environ["PROGRAM"], "-o", "out.svg"]
+def check(description, verdict, ending="", options=(), total=None):
+    command = [os.environ["PROGRAM"], "-o", "out.svg", *options]
     run = subprocess.run(command, input=description, capture_output=True, text=True, check=True)
-    assert run.stdout.endswith(verdict + "\n"), run.stdout
+    assert run.stdout.endswith((total or verdict) + "\n"), run.stdout
+    assert verdict in run.stdout.splitlines(), run.stdout
 
     picture = tree.parse("out.svg").getroot()
     texts = [text.text for text in picture.iter("{http://www.w3.org/2000/svg}text")]
@@ -63,4 +65,19 @@ check(
     braced_grid(60, 15),
     "The frame falls at 198.9 N, after 58 failures.",
     " What is left catches itself.",
+)
+
+check(
+    (examples / "sticks.txt").read_text(),
+    "The frame falls at 773.9 N, after 1 failure.",
+    options=["--budget", "32"],
+    total="It uses 32 sticks, and holds 24.19 N per stick.",
+)
+
+# The largest budget, for 1,251 members of sticks.
+check(
+    "stick 1.5 400 300 50\n" + re.sub(r"(member \S+ \S+) .*", r"\1", braced_grid(250, 1)),
+    "The frame falls at 43.35 N, after 4 failures.",
+    options=["--budget", "10000"],
+    total="It uses 3032 sticks, and holds 0.0143 N per stick.",
 )

@@ -1,8 +1,9 @@
 # Notes
 
 ## Open questions
-- In the cutting list, what's the strain of a member whose force shows as 0? For now it's the true
-  strain, so a very weak member that's about to break reads 0 N and 100%. The other reading is 0%.
+- What if the frame that I describe already has a member with more layers than `--max-layers`? For now
+  it's refused with 1, like a frame that's over its budget. Showing it would break rule 11, and taking
+  layers off would break rule 9.
 
 ## Rules that must always hold
 1. While the frame stands, the forces balance at every joint.
@@ -20,6 +21,7 @@
 9. The design that a budget chooses never exceeds that budget, never falls at a lower load than mine,
    and differs from mine only by added layers.
 10. If I type its layers in and run without a budget, I get the same lists and picture.
+11. With `--max-layers N`, no member of the design that I'm shown has more than N layers.
 
 ## Other rules
 - A frame moves freely when no forces balance the load, or when they balance it only as a pencil
@@ -49,12 +51,18 @@
   equal. So a member that's that near to a whole number of sticks takes that many, one that would
   buckle that near to its crushing strength is crushed, and a strength that's that near to 1e-9 or 1e9
   is in range. A number that's typed has to be within its limits exactly.
-- Layers may be typed as any number that's whole, such as 2.0. A count of sticks has no commas.
+- A member's layers may be typed as any number that's whole, such as 2.0, but `--budget` and
+  `--max-layers` take no decimal point. A count of sticks has no commas.
 - A `stick` line that no member uses changes nothing.
-- In the cutting list, a force under a millionth of the load shows as 0, beside the pull strength.
+- In the cutting list, a force under a millionth of the load shows as 0, beside the pull strength. It
+  keeps its true strain, so a very weak member that's about to break reads 0 N and 100%.
 - A budget adds each layer to the first member in the list of failures that can take it. It stops when
   none can, or when the new design's forces can't be balanced, which isn't an error. Of the designs
   that fall within one part in a billion of the highest load, it chooses the earliest.
+- A member can't take a layer once it has as many as `--max-layers`, or 9 without that option. The limit
+  doesn't touch a member with typed strengths, whatever its stiffness.
+- A frame that's refused for its layers has the first member that's over the limit named. If it's over
+  its budget too, only that is reported.
 - A frame needs a support, a member and a load. A joint with no members is refused, and so is a load
   on a pin or a roller, which wouldn't test the frame.
 - A title runs to the end of its line, even past a #.

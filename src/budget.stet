@@ -1,17 +1,17 @@
 // Thickens a frame a layer at a time, where it breaks, for as long as there are sticks.
 import ./collapse { Break, falling_load }
 import ./frame { Frame, Member }
-import ./sticks
+import ./sticks { Layers }
 import ./tie { exceeds }
 
 pub type Budget = Int where 1 <= it <= 10_000, "must be from 1 to 10000"
 
-pub type Refusal = no_sticks | over_budget(used: Int)
+pub type Refusal = no_sticks | over_budget(used: Int) | too_thick(member: Size)
 
 // A design, and the load that it falls at.
 data Trial { design: Frame, load: F64 }
 
-pub fn best_design(mine: Frame, budget: Budget) -> Frame {
+pub fn best_design(mine: Frame, budget: Budget, max_layers: Layers) -> Frame {
   // Rule 9.
   claim if succeeds { total_sticks(result.members) <= budget }
   claim if succeeds { only_adds_layers(mine, result) }
@@ -21,19 +21,23 @@ pub fn best_design(mine: Frame, budget: Budget) -> Frame {
         > falling_load(collapse.load_until_it_drops(mine))
   }
 
-  // A budget is refused just when the frame has no sticks, or too many.
+  // A budget is refused just when the frame has no sticks, or too many, or too many layers.
   claim (fails Refusal)
     == ((every member in mine.members { member.stack is none })
-      or total_sticks(mine.members) > budget)
+      or total_sticks(mine.members) > budget
+      or not is_within_layers(mine, max_layers))
 
   if not sticks.are_in(mine) { fail Refusal.no_sticks }
   used = sticks.used_by(mine)
   if used > budget { fail Refusal.over_budget(used) }
+  if mine.members.find_where(member => member.layers() > max_layers) is some(index) {
+    fail Refusal.too_thick(index)
+  }
 
   var design = copy mine, breaks = collapse.load_until_it_drops(mine)
   var leaders: List<Trial> = [Trial { design, load: falling_load(breaks) }]
   spec my_load = falling_load(breaks)
-  while next_design(design, breaks, budget) is some(next) {
+  while next_design(design, breaks, budget, max_layers) is some(next) {
     invariant every leader in leaders { is_allowed(mine, budget, leader) }
     invariant every leader in leaders {
       leader.load > my_load or (identical(leader.design, mine) and identical(leader.load, my_load))
@@ -66,14 +70,14 @@ fn enter(edit leaders: List<Trial>, take trial: Trial) {
 }
 
 // Adds a layer to the first member to break that can take one.
-fn next_design(design: Frame, breaks: [Break], budget: Budget) -> Frame? {
+fn next_design(design: Frame, breaks: [Break], budget: Budget, max_layers: Layers) -> Frame? {
   claim if result is some(next) {
     total_sticks(next.members) <= budget and only_adds_layers(design, next)
   }
 
   spare = budget - sticks.used_by(design)
   for step in breaks {
-    member = with_added_layer(design.members[step.member], spare) else continue
+    member = with_added_layer(design.members[step.member], spare, max_layers) else continue
     var next = copy design
     next.members[step.member] = member
     return next
@@ -82,17 +86,22 @@ fn next_design(design: Frame, breaks: [Break], budget: Budget) -> Frame? {
   none
 }
 
-fn with_added_layer(member: Member, spare: Int) -> Member? {
+fn with_added_layer(member: Member, spare: Int, max_layers: Layers) -> Member? {
   stack = try member.stack
-  if stack.layer.sticks > spare { return none }
-  layers = try sticks.Layers.of(stack.layers + 1)
-  sticks.Stack { ..stack, layers }.member(member.from, member.to)
+  if stack.layer.sticks > spare or stack.layers >= max_layers { return none }
+  sticks.Stack { ..stack, layers: stack.layers + 1 }.member(member.from, member.to)
 }
 
 spec fn total_sticks(members: [Member]) -> Int { members.sum(member => sticks_in(member)) }
 
 spec fn sticks_in(member: Member) -> Int {
   if member.stack is some(stack) { stack.layers * stack.layer.sticks } else { 0 }
+}
+
+spec fn is_within_layers(design: Frame, max_layers: Int) -> Bool {
+  every member in design.members {
+    if member.stack is some(stack) { stack.layers <= max_layers }
+  }
 }
 
 // It's my frame with layers added, within the budget, and its load is the one that it falls at.

@@ -2,8 +2,8 @@ import ./samples { frame_of }
 import ./statics
 import ./workshop
 
-fn layers_for(description: Str, budget: Budget) -> List<Int> {
-  best_design(frame_of(description), budget).members.map(member => member.layers())
+fn layers_for(description: Str, budget: Budget, max_layers: Layers = 9) -> List<Int> {
+  best_design(frame_of(description), budget, max_layers).members.map(member => member.layers())
 }
 
 // Each layer takes two sticks.
@@ -12,6 +12,36 @@ const hook = "stick 1 50 10 10; joint A 0 2; joint B 0 0; support A pin; load B;
 test "a layer is added only if all of its sticks fit, and never a tenth" {
   (budget, layers) = each((2, 1), (3, 1), (4, 2), (17, 8), (18, 9), (10_000, 9))
   expect layers_for(hook, budget) == [layers]
+}
+
+test "a member stops at the limit on layers, or sooner if the sticks run out" {
+  max_layers = each(1..=9)
+  expect layers_for(hook, 10_000, max_layers) == [max_layers]
+  expect layers_for(hook, 8, max_layers) == [min(max_layers, 4)]
+}
+
+test "a member that's at the limit is passed over for the next one to break" {
+  // The post under B buckles first, however many layers the hanger above it has.
+  propped = """
+    stick 1 50 10 1; joint A 0 -3; joint B 0 0; joint C 0 1; support A pin; support C pin; load B
+    member A B 2; member C B
+    """
+  expect layers_for(propped, 100, 2) == [2, 2]
+}
+
+test "the limit doesn't touch a member with typed strengths, whatever its stiffness" {
+  tied = "{hook}; member A B 5 5 {each(2, 3, 1000)}"
+  expect best_design(frame_of(tied), 100, 1) == frame_of(tied)
+  expect best_design(frame_of(tied), 100, 2) == frame_of(tied.replace("A B;", "A B 2;"))
+}
+
+test "a frame that's already over the limit is refused, for its first such member" {
+  thick = "{hook} 2; member A B 3; member A B 4"
+  expect layers_for(thick, 100, 1) fails Refusal.too_thick(0)
+  expect layers_for(thick, 100, 2) fails Refusal.too_thick(1)
+  expect layers_for(thick, 100, 3) fails Refusal.too_thick(2)
+  expect layers_for(thick, 100, 4) == [4, 4, 4]
+  expect layers_for(thick, 17, 1) fails Refusal.over_budget(18)
 }
 
 test "no layer is added that would take a strength out of range" {
@@ -66,11 +96,11 @@ test "the earliest design that's tied with the strongest is chosen" {
 }
 
 // Returns the load of each design that the plain search tried.
-fn check_against_workshop(seed: u64, spare: Int) -> List<F64> {
-  mine = samples.random_design(seed, 3)
+fn check_against_workshop(seed: u64, spare: Int, max_layers: Layers = 9) -> List<F64> {
+  mine = samples.random_design(seed, min(max_layers, 3))
   budget = workshop.all_sticks(mine) + spare
-  trials = workshop.trials(mine, budget)
-  expect best_design(frame_of(mine.description()), budget)
+  trials = workshop.trials(mine, budget, max_layers)
+  expect best_design(frame_of(mine.description()), budget, max_layers)
     == frame_of(workshop.chosen(trials).description())
   trials.map(trial => trial.1)
 }
@@ -79,6 +109,10 @@ type Spare = Int where 0 <= it <= 200
 
 test "chooses the design that a plain search does" (seed: u64, spare: Spare) {
   _ = check_against_workshop(seed, spare)
+}
+
+test "agrees with the plain search under a limit" (seed: u64, spare: Spare, max_layers: Layers) {
+  _ = check_against_workshop(seed, spare, max_layers)
 }
 
 test "agrees with the plain search on frames that thickening weakens" {

@@ -54,15 +54,19 @@ fn write(path: Path?, text: Str) {
 fn choose_design(take described: Frame, limit: Budget?) -> Frame {
   claim if succeeds and limit is none { identical(result, old described) }
   claim if succeeds and limit is some(most) {
-    identical(result, budget.best_design(old described, most))
+    identical(result, budget.best_design(old described, most, 9))
   }
 
   most = limit else return described
-  budget.best_design(described, most) catch e {
+  budget.best_design(described, most, sticks.max_layers) catch e {
     fail Failure.bad_frame(match e {
       budget.Refusal(:no_sticks) => "a budget needs a member that's made of sticks"
       budget.Refusal(:over_budget(used)) =>
         "the frame already uses {sticks.counted(used)}, which is over the budget of {most}"
+      budget.Refusal(:too_thick(index)) => {
+        member = described.members[index]
+        "{described.name_of(member)} already has {member.layers()} layers, which is over the limit"
+      }
       statics.Unsolved(_) => unsolved
     })
   }

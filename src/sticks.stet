@@ -2,7 +2,9 @@
 import ./frame { Amount, Frame, Member }
 import ./tie { exceeds }
 
-pub type Layers = Int where 1 <= it <= 9
+pub const max_layers = 9
+
+pub type Layers = Int where 1 <= it <= max_layers
 
 // `buckle` is the push that buckles a whole stick.
 pub data Stick { length: Amount, pull: Amount, push: Amount, buckle: Amount }

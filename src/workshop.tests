@@ -56,13 +56,15 @@ fn failures(frame: Frame) -> (List<Size>, F64) {
 
 // Every design that a budget loads, with the load that it falls at. The samples' strengths are far
 // from the ends of their range.
-pub fn trials(mine: Design, budget: Int) -> List<(Design, F64)> {
+pub fn trials(mine: Design, budget: Int, max_layers: Int) -> List<(Design, F64)> {
   (broken, load) = failures(typed(mine))
   for m in broken {
     layers = mine.layers[m] else continue
     var next = copy mine
     next.layers[m] = layers + 1
-    if layers < 9 and all_sticks(next) <= budget { return [(mine, load)] + trials(next, budget) }
+    if layers < max_layers and all_sticks(next) <= budget {
+      return [(mine, load)] + trials(next, budget, max_layers)
+    }
   }
 
   [(mine, load)]

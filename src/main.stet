@@ -10,17 +10,18 @@ import ./picture
 import ./reading
 import ./report
 import ./statics
-import ./sticks
+import ./sticks { Layers }
 
 // Loads a model bridge or hanging frame until it drops.
 data Options {
   file: cli.File?,       // the frame's description, which is otherwise read from standard input
   svg: cli.FileOrDash?,  // save the picture here, or with -, print it in place of the list
   budget: Budget?,       // thicken the frame, using at most this many sticks in all
-}
+  max_layers: Layers?,   // with --budget, allow a member at most this many layers, from 1 to 9
+} where max_layers is none or budget is not none, "--max-layers needs --budget"
 
 Options is cli.Cli {
-  file as "FILE", svg as "-o --svg SVG", budget as "--budget N"
+  file as "FILE", svg as "-o --svg SVG", budget as "--budget N", max_layers as "--max-layers N"
 }
 
 type Failure = bad_frame(Text) | bad_file(Text) | write_failed(Text)
@@ -51,21 +52,22 @@ fn write(path: Path?, text: Str) {
 }
 
 // The design to show, which is the one described unless there's a budget.
-fn choose_design(take described: Frame, limit: Budget?) -> Frame {
+fn choose_design(take described: Frame, limit: Budget?, max_layers: Layers) -> Frame {
   claim if succeeds and limit is none { identical(result, old described) }
   claim if succeeds and limit is some(most) {
-    identical(result, budget.best_design(old described, most, 9))
+    identical(result, budget.best_design(old described, most, max_layers))
   }
 
   most = limit else return described
-  budget.best_design(described, most, sticks.max_layers) catch e {
+  budget.best_design(described, most, max_layers) catch e {
     fail Failure.bad_frame(match e {
       budget.Refusal(:no_sticks) => "a budget needs a member that's made of sticks"
       budget.Refusal(:over_budget(used)) =>
         "the frame already uses {sticks.counted(used)}, which is over the budget of {most}"
       budget.Refusal(:too_thick(index)) => {
         member = described.members[index]
-        "{described.name_of(member)} already has {member.layers()} layers, which is over the limit"
+        name = described.name_of(member)
+        "{name} already has {member.layers()} layers, which is over the limit of {max_layers}"
       }
       statics.Unsolved(_) => unsolved
     })
@@ -73,18 +75,19 @@ fn choose_design(take described: Frame, limit: Budget?) -> Frame {
 }
 
 fn run(options: Options) {
-  // The design is chosen from the frame that was read, and by the budget that was given.
-  claim before choose_design(given, limit) {
+  // The design is chosen from the frame that was read, and by the limits that were given.
+  claim before choose_design(given, limit, max_layers) {
     last reading.read_frame(_) returned described
       and identical(given, described)
       and limit == options.budget
+      and max_layers == (options.max_layers else 9)
   }
 
   // The lists and the picture are all of that design, with all of its breaks.
   claim before report.text(listed, steps) {
     last collapse.load_until_it_drops(loaded) returned found
       and identical(listed, loaded)
-      and last choose_design(_, _) returned chosen
+      and last choose_design(_, _, _) returned chosen
       and identical(loaded, chosen)
       and identical(steps, found)
   }
@@ -92,7 +95,7 @@ fn run(options: Options) {
   claim before cutting.text(listed, steps) {
     last collapse.load_until_it_drops(loaded) returned found
       and identical(listed, loaded)
-      and last choose_design(_, _) returned chosen
+      and last choose_design(_, _, _) returned chosen
       and identical(loaded, chosen)
       and identical(steps, found)
   }
@@ -100,7 +103,7 @@ fn run(options: Options) {
   claim before picture.svg(drawn, steps) {
     last collapse.load_until_it_drops(loaded) returned found
       and identical(drawn, loaded)
-      and last choose_design(_, _) returned chosen
+      and last choose_design(_, _, _) returned chosen
       and identical(loaded, chosen)
       and identical(steps, found)
   }
@@ -108,7 +111,7 @@ fn run(options: Options) {
   text = read_text(options.file)
   mine = reading.read_frame(text) catch e { fail Failure.bad_frame(e.describe()) }
   check_description_is_kept(options.svg?.path(), text)
-  frame = choose_design(mine, options.budget)
+  frame = choose_design(mine, options.budget, options.max_layers else sticks.max_layers)
   breaks = collapse.load_until_it_drops(frame) catch _ { fail Failure.bad_frame(unsolved) }
 
   if options.svg is some(output) {

@@ -4,7 +4,7 @@ import ./tie { exceeds }
 
 pub const max_layers = 9
 
-pub type Layers = Int where 1 <= it <= max_layers
+pub type Layers = Int where 1 <= it <= max_layers, "must be from 1 to 9"
 
 // `buckle` is the push that buckles a whole stick.
 pub data Stick { length: Amount, pull: Amount, push: Amount, buckle: Amount }

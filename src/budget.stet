@@ -21,6 +21,9 @@ pub fn best_design(mine: Frame, budget: Budget, max_layers: Layers) -> Frame {
         > falling_load(collapse.load_until_it_drops(mine))
   }
 
+  // Rule 11.
+  claim if succeeds { is_within_layers(result, max_layers) }
+
   // A budget is refused just when the frame has no sticks, or too many, or too many layers.
   claim (fails Refusal)
     == ((every member in mine.members { member.stack is none })
@@ -38,6 +41,8 @@ pub fn best_design(mine: Frame, budget: Budget, max_layers: Layers) -> Frame {
   var leaders: List<Trial> = [Trial { design, load: falling_load(breaks) }]
   spec my_load = falling_load(breaks)
   while next_design(design, breaks, budget, max_layers) is some(next) {
+    invariant is_within_layers(design, max_layers)
+    invariant every leader in leaders { is_within_layers(leader.design, max_layers) }
     invariant every leader in leaders { is_allowed(mine, budget, leader) }
     invariant every leader in leaders {
       leader.load > my_load or (identical(leader.design, mine) and identical(leader.load, my_load))
@@ -75,6 +80,10 @@ fn next_design(design: Frame, breaks: [Break], budget: Budget, max_layers: Layer
     total_sticks(next.members) <= budget and only_adds_layers(design, next)
   }
 
+  claim if result is some(next) and is_within_layers(design, max_layers) {
+    is_within_layers(next, max_layers)
+  }
+
   spare = budget - sticks.used_by(design)
   for step in breaks {
     member = with_added_layer(design.members[step.member], spare, max_layers) else continue
@@ -98,7 +107,7 @@ spec fn sticks_in(member: Member) -> Int {
   if member.stack is some(stack) { stack.layers * stack.layer.sticks } else { 0 }
 }
 
-spec fn is_within_layers(design: Frame, max_layers: Int) -> Bool {
+pub spec fn is_within_layers(design: Frame, max_layers: Int) -> Bool {
   every member in design.members {
     if member.stack is some(stack) { stack.layers <= max_layers }
   }

@@ -83,6 +83,11 @@ fn run(options: Options) {
       and max_layers == (options.max_layers else 9)
   }
 
+  // Rule 11, from the option as it was given.
+  claim before collapse.load_until_it_drops(loaded) {
+    if options.max_layers is some(most) { budget.is_within_layers(loaded, most) }
+  }
+
   // The lists and the picture are all of that design, with all of its breaks.
   claim before report.text(listed, steps) {
     last collapse.load_until_it_drops(loaded) returned found

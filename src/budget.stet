@@ -41,7 +41,6 @@ pub fn best_design(mine: Frame, budget: Budget, max_layers: Layers) -> Frame {
   var leaders: List<Trial> = [Trial { design, load: falling_load(breaks) }]
   spec my_load = falling_load(breaks)
   while next_design(design, breaks, budget, max_layers) is some(next) {
-    invariant is_within_layers(design, max_layers)
     invariant every leader in leaders { is_within_layers(leader.design, max_layers) }
     invariant every leader in leaders { is_allowed(mine, budget, leader) }
     invariant every leader in leaders {

@@ -74,10 +74,24 @@ check(
     total="It uses 32 sticks, and holds 24.19 N per stick.",
 )
 
-# The largest budget, for 1,251 members of sticks.
 check(
-    "stick 1.5 400 300 50\n" + re.sub(r"(member \S+ \S+) .*", r"\1", braced_grid(250, 1)),
+    (examples / "sticks.txt").read_text(),
+    "The frame falls at 710.5 N, after 1 failure.",
+    options=["--budget", "100", "--max-layers", "3"],
+    total="It uses 31 sticks, and holds 22.92 N per stick.",
+)
+
+# The largest budget, for 1,251 members of sticks.
+long_bridge = "stick 1.5 400 300 50\n" + re.sub(r"(member \S+ \S+) .*", r"\1", braced_grid(250, 1))
+check(
+    long_bridge,
     "The frame falls at 43.35 N, after 4 failures.",
     options=["--budget", "10000"],
     total="It uses 3032 sticks, and holds 0.0143 N per stick.",
+)
+check(
+    long_bridge,
+    "The frame falls at 14.45 N, after 2 failures.",
+    options=["--budget", "10000", "--max-layers", "3"],
+    total="It uses 1713 sticks, and holds 0.008438 N per stick.",
 )

@@ -59,3 +59,63 @@ Both follow the rules as they're written.
    `load C` with `joint P 2 0`, `member A P 400 150`, `member P F 400 150` and `load P`. The bridge
    folds, leaves its roller's bank and lands, but P is near the pin and moves only 20 pixels. Should a
    frame that has clearly come down lose that caption?
+
+## 2027-01-09, a second review, at 5453d0d
+One minor bug, in the picture's tooltips. I found none in the lists, the budget or the options. The code
+hasn't changed since the review above, so its bug is still open.
+
+**What I tried**
+- The fall, in 8,000 towers, cranes, cantilevers, deck trusses, overhangs, stayed bridges and hanging
+  frames. No pin moved unless it tore out, no slider left its line, and the members that came down kept
+  their lengths to within a pixel. I looked at 19 in Chromium, at six moments each.
+- Pointing at members in Chromium, before and after breaks.
+- 16,000 such frames, each also mirrored, moved and scaled, with its joints shuffled, and with a loose
+  part added. Most had extreme stiffness, strengths or shares. The printed list never changed.
+- 30,000 tilted frames, with positions rounded to between 2 and 15 decimals. None was refused.
+- Wheels, a net, a viaduct, rows of hangers, and grids of up to 5,000 members and 200 breaks. None took
+  over 19 seconds. A frame with very many free joints is slow even if it never stands: a straight line
+  of 2,000 sticks takes 85 seconds, much like the hanging chain that the owner has accepted.
+- Two examples cut short at every byte, the program piped into itself, swapped file names, options in
+  other orders and given twice, and saving to devices and over a hard link.
+
+### Bug: pointing at a member can give the tooltip of one that has broken and can't be seen
+Save the picture of this frame, in which a weak tie runs beside a member of three layers:
+
+    stick 10 100 60 25
+    joint A 0 10
+    joint B 0 0
+    support A pin
+    member A B 3
+    member A B 50 50
+    load B
+
+The tie breaks at 200 N. Between 4.6 and 6.8 seconds, point at the middle of the member that's left.
+
+**The right answer:** "A-B: 3 layers, 300 N pulling, 180 N pushing". It's the only whole member in the
+picture, and README.md says "Point at one to see its layers."
+
+**What it did:** the tooltip there is "A-B: 50 N pulling, 50 N pushing", which is the broken tie's.
+
+It happens without doubled members too. In examples/bridge.txt, once the bridge is down, about an eighth
+of D-E and of E-K gives "D-K: 260 N pulling, 60 N pushing". And before any break, each of the four
+members that will break has a stretch with no tooltip at all, though nothing can be seen over it.
+
+I found these by asking Chromium which element is under each point (`elementFromPoint`), with the
+animation paused. The lists, and all that's drawn, are unaffected.
+
+### For the owner to decide
+Neither breaks a written rule, but each can promise a student more than the real bridge will hold.
+
+1. **A member that's listed twice counts twice, with no warning, and gets around `--max-layers`.**
+
+       (cat examples/sticks.txt; echo 'member H G') | tmp/main --budget 100 --max-layers 3
+
+   G-H and H-G get 3 layers each, so six sticks lie between those joints. The frame falls at 1263 N,
+   against 710.5 N without the extra line. The two are drawn on top of each other, so only the cutting
+   list gives the slip away. NOTES.md lets two members join the same joints. Should the command point
+   out such a pair, or the limit count their layers together?
+2. **A roller holds its joint down as well as up, and nothing says so.** README.md gives a pin and a
+   roller for "a bridge that rests on two tables". In examples/warren.txt, write `support A roller`,
+   `support D pin` and `load E` in place of its supports and load. It holds 128 N, with the roller at A
+   pulling down by 42.7 N, though it's drawn as a wheel on top of its bank. On tables, it would tip over
+   at the first sand. Should a roller that has to pull be reported, or README.md warn of it?

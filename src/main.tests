@@ -521,3 +521,57 @@ test "no design that's shown is over the limit" (seed: u64, limit: Layers) with 
     }
   })
 }
+
+// examples/warren.txt, with its load beyond the pin.
+const overhang = """
+  title An overhang
+  joint A 0 0; joint B 11 0; joint C 22 0; joint D 33 0; joint E 44 0; joint F 5.5 9
+  joint G 16.5 9; joint H 27.5 9; joint I 38.5 9; support A roller; support D pin; load E
+  member A B 400 150; member B C 400 150; member C D 400 150; member D E 400 150
+  member F G 400 150; member G H 400 150; member H I 400 150; member A F 400 150
+  member F B 400 150; member B G 400 150; member G C 400 150; member C H 400 150
+  member H D 400 150; member D I 400 150; member I E 400 150
+  """
+
+test "a bridge that would tip off its tables gets its list or picture, and a warning"
+    with scenarios {
+  with_tool(() => {
+    list = """
+      An overhang
+
+      #   Load  Member  Failure  Force  Strength
+      1  128 N  D-I     crushed  150 N     150 N
+
+      The frame falls at 128 N, after 1 failure.
+
+      """
+    stderr = "drops: the roller at A has to hold the frame down\n"
+    expect run_on("-o out.svg", overhang) == CommandResult { stdout: list, stderr }
+    drawn = read_file("out.svg") else panic("the picture was saved")
+    expect run_on("-o -", overhang) == CommandResult { stdout: drawn, stderr }
+  })
+}
+
+const tied_overhang = """
+  title A tied overhang
+  joint A 0 0; joint B 8 0; joint C 4 3; joint D 12 3; joint E 12 9; support A pin
+  support B roller; support E pin; load C 1; load D 4; member A B 100 100; member A C 100 100
+  member C B 100 100; member C D 100 100; member B D 100 100; member D E 20 20 10
+  """
+
+test "a pin that only pulls down after the first break is named too" with scenarios {
+  with_tool(() => {
+    list = """
+      A tied overhang
+
+      #     Load  Member  Failure       Force  Strength
+      1  25.99 N  D-E     pulled apart   20 N      20 N
+      2     75 N  B-D     crushed       100 N     100 N
+
+      The frame falls at 75 N, after 2 failures.
+
+      """
+    expect run_on("", tied_overhang)
+      == CommandResult { stdout: list, stderr: "drops: the pin at A has to hold the frame down\n" }
+  })
+}

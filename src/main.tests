@@ -575,3 +575,54 @@ test "a pin that only pulls down after the first break is named too" with scenar
       == CommandResult { stdout: list, stderr: "drops: the pin at A has to hold the frame down\n" }
   })
 }
+
+// Rule 12, against the model's forces. Pictures are slow, so they get fewer frames.
+test "just the supports that pull down are named, whatever is shown" with scenarios {
+  set_time_limit(120s)
+  with_tool(() => {
+    (arguments, frames) = each(("", 200), ("-o out.svg", 15), ("-o -", 15))
+    var warned = 0
+    for seed in 0..frames {
+      design = samples.random_design(u64(seed), 3)
+      shown = run_on(arguments, design.description())
+      expect shown.exit_code == 0 and shown.stderr == workshop.warnings(design)
+      if shown.stderr != "" { warned += 1 }
+    }
+
+    expect warned >= frames / 10
+  })
+}
+
+test "with a budget, only the chosen design's supports count" with scenarios {
+  set_time_limit(120s)
+  with_tool(() => {
+    var changed = 0
+    for seed in 0..100 {
+      mine = samples.random_design(u64(seed), 3)
+      budget = workshop.all_sticks(mine) + 30
+      warnings = workshop.warnings(workshop.chosen(workshop.trials(mine, budget, 9)))
+      shown = run_on("--budget {budget}", mine.description())
+      expect shown.exit_code == 0 and shown.stderr == warnings
+      if warnings != workshop.warnings(mine) { changed += 1 }
+    }
+
+    expect changed >= 3
+  })
+}
+
+// The roller at A pulls down with the load, times the arm's length over the span of 100.
+test "a support has to pull by over a millionth of the load" with scenarios {
+  with_tool(() => {
+    (arm, is_named) = each(("-0.01", false), ("0", false), ("0.0001", false), ("0.000101", true))
+    shown = run_on(
+      "",
+      """
+        joint A -100 0; joint B 0 0; joint C {arm} 10; support A roller; support B pin; load C
+        member A B 1 1; member A C 1 1; member B C 1 1
+        """,
+    )
+    expect shown.exit_code == 0
+    expect shown.stderr
+      == if is_named { "drops: the roller at A has to hold the frame down\n" } else { "" }
+  })
+}

@@ -159,3 +159,8 @@ pub fn usage(frame: Frame, forces: [F64], load: F64) -> List<F64> {
     max(forces[m] * load / frame.members[m].pull, -forces[m] * load / frame.members[m].push)
   })
 }
+
+// The force with which a joint's support pushes it up, under a load of 1.
+pub fn support_force(frame: Frame, forces: [F64], joint: Size) -> F64 {
+  List.filled_by(forces.size, m => forces[m] * spring(frame, m).0[2 * joint + 1]).sum()
+}

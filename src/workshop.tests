@@ -74,3 +74,22 @@ pub fn chosen(loaded: [(Design, F64)]) -> Design {
   highest = loaded.map(trial => trial.1).max() else panic("mine was loaded")
   loaded.first_where(trial => is_equal(trial.1, highest))?.0 else panic("one is the highest")
 }
+
+// The warnings that this design should get, from every moment before its last break.
+pub fn warnings(design: Design) -> Text {
+  frame = typed(design)
+  broken = failures(frame).0
+  moments = List.filled_by(broken.size, count => {
+    model.solve(frame, broken[..count]).forces else panic("it stands until the last break")
+  })
+
+  var text = ""
+  for j, joint in frame.joints {
+    if joint.support is :pin | :roller
+      and moments.any(forces => model.support_force(frame, forces, j) < -1e-6) {
+      text += "drops: the {joint.support.name} at {joint.name} has to hold the frame down\n"
+    }
+  }
+
+  text
+}

@@ -22,6 +22,7 @@
    and differs from mine only by added layers.
 10. If I type its layers in and run without a budget, I get the same lists and picture.
 11. With `--max-layers N`, no member of the design that I'm shown has more than N layers.
+12. I'm never shown a result that needs a pin or a roller to pull down, without being told which.
 
 ## Other rules
 - A frame moves freely when no forces balance the load, or when they balance it only as a pencil
@@ -43,6 +44,8 @@
   load, or if the load pulls it back by less than a millionth of what its members' forces could. In
   judging that, a force under a billionth of the load is ignored. A pole's toppling can also be missed
   if its share of the load, over its length, is under a trillionth of a hanging weight's.
+- A support's pull that's within one part in a billion of a millionth of the load isn't over it. A
+  frame that never stands gets no warning. Warnings are printed before the lists and the picture.
 - A position is kept to 15 digits or more. Within that, it doesn't matter how far from 0 0 the frame
   is drawn.
 - Positions run from -1e9 to 1e9, strengths and shares from 1e-9 to 1e9, and stiffness from 0.001 to

@@ -1,6 +1,6 @@
 // The check that forces balance. It shares nothing with the solver but the frame.
 import vectors { vec2 }
-import ./frame { Frame }
+import ./frame { Frame, Point }
 
 // How much may be left over at a joint, as a share of the load.
 const tolerance = 1e-6
@@ -10,28 +10,43 @@ const tolerance = 1e-6
 pub fn is_balanced(frame: Frame, forces: [F64]) -> Bool {
   claim result == balances(frame, forces)
 
-  if forces.size != frame.members.size { return false }
-
-  var left_over = frame.joints.map(joint => vec2(0.0, -joint.share))
-  for index, member in frame.members {
-    invariant every joint in 0..left_over.size {
-      identical(left_over[joint].x, net_force(frame, forces, joint, index).0)
-        and identical(left_over[joint].y, net_force(frame, forces, joint, index).1)
-    }
-
-    if not forces[index].is_finite() { return false }
-    span = frame.span(member)
-    pull = span * (forces[index] / span.length())
-    left_over[member.from] += pull
-    left_over[member.to] -= pull
+  if forces.size != frame.members.size or not forces.all(force => force.is_finite()) {
+    return false
   }
 
+  left_over = net_forces(frame, forces)
   for index, joint in frame.joints {
     if not (joint.support.holds_x or left_over[index].x.abs() <= tolerance) { return false }
     if not (joint.support.holds_y or left_over[index].y.abs() <= tolerance) { return false }
   }
 
   true
+}
+
+// The force on each joint from its members and its share of a load of 1, without its support's.
+pub fn net_forces(frame: Frame, forces: [F64]) -> List<Point> {
+  require forces.size == frame.members.size
+
+  claim result.size == frame.joints.size
+  claim every joint in 0..result.size {
+    identical(result[joint].x, net_force(frame, forces, joint, forces.size).0)
+      and identical(result[joint].y, net_force(frame, forces, joint, forces.size).1)
+  }
+
+  var totals = frame.joints.map(joint => vec2(0.0, -joint.share))
+  for index, member in frame.members {
+    invariant every joint in 0..totals.size {
+      identical(totals[joint].x, net_force(frame, forces, joint, index).0)
+        and identical(totals[joint].y, net_force(frame, forces, joint, index).1)
+    }
+
+    span = frame.span(member)
+    pull = span * (forces[index] / span.length())
+    totals[member.from] += pull
+    totals[member.to] -= pull
+  }
+
+  totals
 }
 
 // Rule 1, a joint at a time. These specs share no helper, table or constant with the check.
@@ -55,7 +70,7 @@ spec fn is_joint_balanced(frame: Frame, forces: [F64], joint: Int) -> Bool {
 
 // The force to the right and the force up on a joint, from its load and the first `count` members.
 // A member that pulls draws each of its ends toward the other.
-spec fn net_force(frame: Frame, forces: [F64], joint: Int, count: Int) -> (F64, F64) {
+pub spec fn net_force(frame: Frame, forces: [F64], joint: Int, count: Int) -> (F64, F64) {
   if count <= 0 { return (0.0, -(frame.joints.get(joint)?.share else 0.0)) }
   var (right, up) = net_force(frame, forces, joint, count - 1)
   member = frame.members.get(count - 1) else return (right, up)

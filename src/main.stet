@@ -3,7 +3,7 @@ import cli
 import io
 import system
 import ./budget { Budget }
-import ./collapse
+import ./collapse { Break }
 import ./cutting
 import ./frame { Frame }
 import ./picture
@@ -11,6 +11,7 @@ import ./reading
 import ./report
 import ./statics
 import ./sticks { Layers }
+import ./uplift
 
 // Loads a model bridge or hanging frame until it drops.
 data Options {
@@ -74,6 +75,13 @@ fn choose_design(take described: Frame, limit: Budget?, max_layers: Layers) -> F
   }
 }
 
+fn warn_of_uplift(frame: Frame, breaks: [Break]) {
+  for index in uplift.supports_that_pull(frame, breaks) {
+    joint = frame.joints[index]
+    say("the {joint.support.name} at {joint.name} has to hold the frame down")
+  }
+}
+
 fn run(options: Options) {
   // The design is chosen from the frame that was read, and by the limits that were given.
   claim before choose_design(given, limit, max_layers) {
@@ -113,11 +121,20 @@ fn run(options: Options) {
       and identical(steps, found)
   }
 
+  // Rule 12. The warnings come first, so that nothing is shown without them, even if a write fails.
+  claim before write(_, _) {
+    last collapse.load_until_it_drops(loaded) returned found
+      and last warn_of_uplift(checked, steps) returned _
+      and identical(checked, loaded)
+      and identical(steps, found)
+  }
+
   text = read_text(options.file)
   mine = reading.read_frame(text) catch e { fail Failure.bad_frame(e.describe()) }
   check_description_is_kept(options.svg?.path(), text)
   frame = choose_design(mine, options.budget, options.max_layers else sticks.max_layers)
   breaks = collapse.load_until_it_drops(frame) catch _ { fail Failure.bad_frame(unsolved) }
+  warn_of_uplift(frame, breaks)
 
   if options.svg is some(output) {
     write(output.path(), picture.svg(frame, breaks))
@@ -129,8 +146,11 @@ fn run(options: Options) {
   write(none, lists)
 }
 
+fn say(message: Str) { Log.line("drops: {system.unquoted_line(message)}") }
+
 fn report_error(exit_code: u8, message: Str) -> u8 {
-  io.report(exit_code, "drops: {system.unquoted_line(message)}")
+  say(message)
+  exit_code
 }
 
 fn main() -> u8 {

@@ -86,7 +86,7 @@ pub fn warnings(design: Design) -> Text {
   var text = ""
   for j, joint in frame.joints {
     if joint.support is :pin | :roller
-      and moments.any(forces => model.support_force(frame, forces, j) < -1e-6) {
+        and moments.any(forces => model.support_force(frame, forces, j) < -1e-6) {
       text += "drops: the {joint.support.name} at {joint.name} has to hold the frame down\n"
     }
   }

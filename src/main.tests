@@ -626,3 +626,19 @@ test "a support has to pull by over a millionth of the load" with scenarios {
       == if is_named { "drops: the roller at A has to hold the frame down\n" } else { "" }
   })
 }
+
+test "a second member of sticks between two joints is refused, and saves no picture"
+    with scenarios {
+  with_tool(() => {
+    (description, mistake) =
+      each(("{warren}; member H G", "line 30: H-G"), ("{small_roof}; member A C", "line 12: A-C"))
+
+    options = each("", "--budget 100", "--budget 100 --max-layers 3")
+    expect run_on("{options} -o out.svg", description) == CommandResult {
+      exit_code: 1,
+      stderr: "drops: {mistake} repeats a member of sticks, so use layers to thicken the first one\n",
+    }
+
+    expect read_file("out.svg") is none
+  })
+}

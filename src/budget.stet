@@ -112,6 +112,16 @@ pub spec fn is_within_layers(design: Frame, max_layers: Int) -> Bool {
   }
 }
 
+// The layers of all the members of sticks between two joints.
+pub spec fn layers_between(members: [Member], a: Int, b: Int) -> Int {
+  members.sum(member => layers_if_between(member, a, b))
+}
+
+spec fn layers_if_between(member: Member, a: Int, b: Int) -> Int {
+  is_between = (member.from == a and member.to == b) or (member.from == b and member.to == a)
+  if is_between and member.stack is some(stack) { stack.layers } else { 0 }
+}
+
 // It's my frame with layers added, within the budget, and its load is the one that it falls at.
 spec fn is_allowed(mine: Frame, budget: Int, trial: Trial) -> Bool {
   opaque

@@ -96,6 +96,14 @@ fn run(options: Options) {
     if options.max_layers is some(most) { budget.is_within_layers(loaded, most) }
   }
 
+  // The harm: a contest's judge counts every layer between two joints, however they were listed.
+  claim before write(_, _) {
+    last choose_design(_, _, _) returned chosen
+      and if options.max_layers is some(most) {
+        every a: Int, b: Int { budget.layers_between(chosen.members, a, b) <= most }
+      }
+  }
+
   // The lists and the picture are all of that design, with all of its breaks.
   claim before report.text(listed, steps) {
     last collapse.load_until_it_drops(loaded) returned found

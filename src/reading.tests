@@ -145,3 +145,26 @@ test "a number that isn't finite is refused" {
   expect mistake_in("stick {word} 1 1 1").starts_with("line 1: ")
   expect mistake_in("{triangle}\nstick 4 1 1 1\nmember A B {word}").starts_with("line 14: ")
 }
+
+type Corner = Int where 0 <= it <= 2
+
+// A member between two of the triangle's joints. It has typed strengths if `layers` is none.
+data Added { from: Corner, to: Corner, layers: Layers? } where from != to
+
+test "just a second member of sticks between two joints is refused" (members: List<Added>) {
+  var text = "stick 4 100 60 25\n{triangle}"
+  for index, member in members {
+    (from, to) = (["A", "B", "C"][member.from], ["A", "B", "C"][member.to])
+    text += "\nmember {from} {to} {member.layers.map(layers => "{layers}") else "50 50"}"
+    is_repeat = member.layers is not none and members[..index].any(earlier => {
+      earlier.layers is not none and earlier.from + earlier.to == member.from + member.to
+    })
+
+    if is_repeat {
+      expect mistake_in(text).starts_with("line {14 + index}: {from}-{to} repeats ")
+      return
+    }
+  }
+
+  expect read_frame(text).members.size == 3 + members.size
+}

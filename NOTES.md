@@ -1,9 +1,8 @@
 # Notes
 
 ## Open questions
-- What if the frame that I describe already has a member with more layers than `--max-layers`? For now
-  it's refused with 1, like a frame that's over its budget. Showing it would break rule 11, and taking
-  layers off would break rule 9.
+- Should `--max-layers` count members that lie along each other between different joints, such as A-C
+  beside A-B and B-C, or from two joints at one place? Rule 11 goes by the joints, so it doesn't.
 
 ## Rules that must always hold
 1. While the frame stands, the forces balance at every joint.
@@ -21,7 +20,7 @@
 9. The design that a budget chooses never exceeds that budget, never falls at a lower load than mine,
    and differs from mine only by added layers.
 10. If I type its layers in and run without a budget, I get the same lists and picture.
-11. With `--max-layers N`, no member of the design that I'm shown has more than N layers.
+11. With `--max-layers N`, the members of sticks between any two joints have at most N layers in all.
 12. I'm never shown a result that needs a pin or a roller to pull down, without being told which.
 
 ## Other rules
@@ -47,7 +46,7 @@
 - A support's pull that's within one part in a billion of a millionth of the load isn't over it. A
   frame that never stands gets no warning. Warnings are printed before the lists and the picture.
 - A position is kept to 15 digits or more. Within that, it doesn't matter how far from 0 0 the frame
-  is drawn.
+  is drawn. A joint that's rounded off a sloping line is taken where it's typed.
 - Positions run from -1e9 to 1e9, strengths and shares from 1e-9 to 1e9, and stiffness from 0.001 to
   1000. A member has to be longer than 1e-9, and than a millionth of the frame.
 - For members of sticks, the cutting list and the budget, values within one part in a billion are
@@ -69,7 +68,7 @@
 - A frame needs a support, a member and a load. A joint with no members is refused, and so is a load
   on a pin or a roller, which wouldn't test the frame.
 - A title runs to the end of its line, even past a #.
-- Two members may join the same joints. Members that cross without a joint don't touch.
+- Members that cross without a joint don't touch.
 - Each added layer makes a member wider by half of its first, and by at least a pixel. A member with
   typed strengths is as wide as one layer.
 - Where members lie along each other, the narrower one is drawn over the wider, or else the later over

@@ -1,6 +1,8 @@
 // Thickens a frame a layer at a time, where it breaks, for as long as there are sticks.
+part proofs/budget
+
 import ./collapse { Break, falling_load }
-import ./frame { Frame, Member }
+import ./frame { Frame, Member, has_no_repeats }
 import ./sticks { Layers }
 import ./tie { exceeds }
 
@@ -23,6 +25,14 @@ pub fn best_design(mine: Frame, budget: Budget, max_layers: Layers) -> Frame {
 
   // Rule 11.
   claim if succeeds { is_within_layers(result, max_layers) }
+  claim if succeeds and has_no_repeats(mine.members) {
+    every a: Int, b: Int { layers_between(result.members, a, b) <= max_layers }
+  } by {
+    prove has_no_repeats(result.members)
+    prove every a: Int, b: Int { layers_between(result.members, a, b) <= max_layers } by {
+      one_member_between(result.members, a, b, max_layers)
+    }
+  }
 
   // A budget is refused just when the frame has no sticks, or too many, or too many layers.
   claim (fails Refusal)

@@ -36,7 +36,9 @@ test "the limit doesn't touch a member with typed strengths, whatever its stiffn
 }
 
 test "a frame that's already over the limit is refused, for its first such member" {
-  thick = "{hook} 2; member A B 3; member A B 4"
+  thick = """
+    {hook} 2; joint C 0 2; support C pin; member C B 3; joint D 0 2; support D pin; member D B 4
+    """
   expect layers_for(thick, 100, 1) fails Refusal.too_thick(0)
   expect layers_for(thick, 100, 2) fails Refusal.too_thick(1)
   expect layers_for(thick, 100, 3) fails Refusal.too_thick(2)

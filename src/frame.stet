@@ -33,6 +33,19 @@ pub data Member {
 // A member with typed strengths counts as one layer.
 pub fn Member.layers(self) -> Int { @stack?.layers else 1 }
 
+// No two members of sticks have the same two joints, in either order.
+pub spec fn has_no_repeats(members: [Member]) -> Bool {
+  every later in 0..members.size {
+    every earlier in 0..later { not repeats(members[later], members[earlier]) }
+  }
+}
+
+spec fn repeats(a: Member, b: Member) -> Bool {
+  a.stack is not none
+    and b.stack is not none
+    and ((a.from == b.from and a.to == b.to) or (a.from == b.to and a.to == b.from))
+}
+
 pub data Frame { title: Text, unit: Text, joints: List<Joint>, members: List<Member> }
 
 // The vector from a member's first joint to its second.

@@ -28,12 +28,12 @@ fn members_of(frame: Frame) -> List<Mark> {
 
 test "a tooltip gives the layers, and a narrow member is drawn over a wide one" {
   strands = frame_of("""
-    stick 1 50 10 10; joint A 0 1; joint B 0 0; support A pin; load B
-    member A B; member A B 7 3; member A B 9
+    stick 1 50 10 10; joint A 0 1; joint B 0 0; joint C 0 1; support A pin; support C pin; load B
+    member C B; member A B 7 3; member A B 9
     """)
   expect members_of(strands).map(mark => (mark.text, mark.length("stroke-width"))) == [
     ("A-B: 9 layers, 450 N pulling, 90 N pushing", 25.0),
-    ("A-B: 1 layer, 50 N pulling, 10 N pushing", 5.0),
+    ("C-B: 1 layer, 50 N pulling, 10 N pushing", 5.0),
     ("A-B: 7 N pulling, 3 N pushing", 5.0),
   ]
 }

@@ -1,6 +1,6 @@
 // Reads a frame from its description, which README.md explains.
 import vectors { vec2 }
-import ./frame { Amount, Coordinate, Frame, Joint, Member, Stiffness, Support }
+import ./frame { Amount, Coordinate, Frame, Joint, Member, Stiffness, Support, has_no_repeats }
 import ./sticks { Layers, Stack, Stick }
 
 // `line` is none for a mistake in the description as a whole.
@@ -20,10 +20,19 @@ type Reader {
   frame: Frame = Frame { title: "Loaded until it drops", unit: "N", joints: [], members: [] },
   joint_by_name: Map<Text, Size> = Map(),
   stick: Stick? = none,
+  joined_by_sticks: Set<(Size, Size)> = Set(),  // The earlier joint of each pair comes first.
   line: Int = 0,
 }
+  claim has_no_repeats(@frame.members)
+  claim every member in @frame.members {
+    if member.stack is not none {
+      @joined_by_sticks.has((min(member.from, member.to), max(member.from, member.to)))
+    }
+  }
 
 pub fn read_frame(text: Str) -> Frame {
+  claim if succeeds { has_no_repeats(result.members) }
+
   var reader = Reader {}
   for index, line in text.trim_prefix("\u{feff}").lines() {
     reader.line = index + 1
@@ -142,6 +151,10 @@ fn Reader.add_member_of_sticks(edit self, from: Str, to: Str, layers: Str) {
   length = vec2(difference(b.x, a.x), difference(b.y, a.y)).length()
   member = Stack { layer: stick.layer(length), layers: @layers(layers) }.member(start, end)
     else fail @mistake("a strength is from 1e-9 to 1e9, and one of this member's wouldn't be")
+  if not @joined_by_sticks.add((min(start, end), max(start, end))) {
+    fail @mistake("{from}-{to} repeats a member of sticks, so use layers to thicken the first one")
+  }
+
   @frame.members.push(member)
 }
 

@@ -38,6 +38,36 @@ test "a tooltip gives the layers, and a narrow member is drawn over a wide one" 
   ]
 }
 
+// The tooltip at each of several places along the members with this name, or "" where there's none.
+fn tooltips_along(viewer: Viewer, shot: Int, name: Str) -> List<Text> {
+  targets = viewer.targets(shot)
+  viewer.marks(shot)
+    .filter(mark => sight.is_member(mark) and mark.text.starts_with("{name}: "))
+    .flat_map(member => sight.places_along(member))
+    .map(at => sight.under_pointer(targets, at).text)
+}
+
+test "once a tie breaks, the member that was beside it gives its own tooltip" {
+  viewer = Viewer(svg_of(frame_of("""
+    stick 10 100 60 25; joint A 0 10; joint B 0 0; support A pin; load B
+    member A B 3; member A B 50 50
+    """)))
+  expect tooltips_along(viewer, 10, "A-B")[4] == "A-B: 50 N pulling, 50 N pushing"
+  expect tooltips_along(viewer, 150, "A-B")[4] == "A-B: 3 layers, 300 N pulling, 180 N pushing"
+}
+
+test "in a bridge that's down, no member gives a broken one's tooltip" {
+  viewer = Viewer(svg_of(samples.bowed_bridge()))
+  tooltips = tooltips_along(viewer, viewer.shots - 1, each("D-E", "E-K"))
+  expect tooltips.size > 0 and not tooltips.any(tooltip => tooltip.starts_with("D-K"))
+}
+
+test "a member that will break has a tooltip all along it" {
+  tooltips =
+    tooltips_along(Viewer(svg_of(samples.bowed_bridge())), 0, each("B-I", "K-F", "J-E", "D-K"))
+  expect tooltips.size > 0 and tooltips.all(tooltip => tooltip.ends_with(" pushing"))
+}
+
 test "even in a crowded frame, each layer adds a pixel" {
   shape = samples.braced_bridge(60)
   layers: List<Int?> = List.filled_by(shape.members.size, m => some(m % 9 + 1))

@@ -52,9 +52,7 @@ pub fn unseen_members(marks: [Mark], is_falling: Bool) -> List<Text> {
 
   for order, mark in marks {
     if not is_member(mark) { continue }
-    along =
-      List.filled_by(places, i => mark.points[0].mix(mark.points[1], F64(i + 1) / F64(places + 1)))
-    seen = along.count(at => if view.has(at) {
+    seen = places_along(mark).count(at => if view.has(at) {
       stands_out(mark, order, at, patches)
     } else {
       is_falling
@@ -116,6 +114,27 @@ fn corners_of_words(mark: Mark, at: Point) -> (Point, Point) {
 
   corner = at - vec2(share_to_left, 0.85) * size
   (corner, corner + size)
+}
+
+// The mark that a browser finds at this place on a member, which is the last target drawn there.
+pub fn under_pointer(targets: [Mark], at: Point) -> Mark {
+  targets.last_where(mark => if mark.tag == "path" {
+    reach = mark.length("stroke-width", "1") / 2.0
+    mark.points.chunks(2).any(ends => ends is [from, to] and distance(at, from, to) <= reach)
+  } else {
+    area_of(mark)?.has(at) else true
+  }) else panic("the member is there")
+}
+
+// From a place to the nearest point of a straight line.
+fn distance(at: Point, from: Point, to: Point) -> F64 {
+  along = if from == to { 0.0 } else { (at - from).dot(to - from) / (to - from).length_squared() }
+  (at - from.mix(to, along.clamp(0.0, 1.0))).length()
+}
+
+// Evenly spaced places along a member, between its joints.
+pub fn places_along(member: Mark) -> List<Point> {
+  List.filled_by(places, i => member.points[0].mix(member.points[1], F64(i + 1) / F64(places + 1)))
 }
 
 const members_group = `<g fill="none" stroke-width="8"`

@@ -143,13 +143,20 @@ fn form_of(value: Str) -> Text { value.split_in(number_letters).list().join("") 
 
 // Everything that can be seen in this shot, in the order that it's drawn. With none, it's what a
 // viewer that can't animate shows.
-pub fn Viewer.marks(self, shot: Int?) -> List<Mark> {
+pub fn Viewer.marks(self, shot: Int?) -> List<Mark> { @all_marks(shot, with_clear: false) }
+
+// Every shape that answers the pointer in this shot. An opacity of 0 doesn't stop that.
+pub fn Viewer.targets(self, shot: Int?) -> List<Mark> {
+  @all_marks(shot, with_clear: true).filter(mark => mark.is_painted and mark.tag is not "svg" | "g")
+}
+
+fn Viewer.all_marks(self, shot: Int?, with_clear: Bool) -> List<Mark> {
   var marks = List<Mark?>()
-  for element in @elements { marks.push(element.mark(marks, shot)) }
+  for element in @elements { marks.push(element.mark(marks, shot, with_clear)) }
   marks.filter_map(mark => mark)
 }
 
-fn Element.mark(self, earlier: [Mark?], shot: Int?) -> Mark? {
+fn Element.mark(self, earlier: [Mark?], shot: Int?, with_clear: Bool) -> Mark? {
   var opacity = 1.0, stroke = vec3(0.0, 0.0, 0.0), origin = vec2(0.0, 0.0), scale = 1.0
   var is_painted = @tag is "svg" | "g" | "path" | "rect" | "circle" | "text" | "use"
   if @parent is some(parent) {
@@ -159,7 +166,7 @@ fn Element.mark(self, earlier: [Mark?], shot: Int?) -> Mark? {
   }
 
   if @value("opacity", shot) is [share] { opacity *= share }
-  if opacity == 0.0 { return none }
+  if opacity == 0.0 and not with_clear { return none }
   if @value("stroke", shot) is [red, green, blue] { stroke = vec3(red, green, blue) }
   transform = @value("transform", shot)
   if transform is [x, y, ..] { origin += vec2(x, y) * scale }

@@ -68,6 +68,29 @@ test "a member that will break has a tooltip all along it" {
   expect tooltips.size > 0 and tooltips.all(tooltip => tooltip.ends_with(" pushing"))
 }
 
+// Rule 13. Words answer the pointer in a whole box, most of which is blank, so they mustn't take it
+// from a member.
+fn check_pointer(frame: Frame) {
+  viewer = Viewer(svg_of(frame))
+  for shot in [none] + List.filled_by(viewer.shots, shot => some(shot)) {
+    targets = viewer.targets(shot)
+    for target in targets { expect target.opacity > 0.0 }
+    if (shot else 0) % 25 != 0 { continue }
+    for member in targets.filter(mark => sight.is_member(mark)) {
+      for at in sight.places_along(member) { expect sight.under_pointer(targets, at).tag != "text" }
+    }
+  }
+}
+
+test "only what can be seen answers the pointer, at every moment" (seed: u64) {
+  set_time_limit(120s)
+  check_pointer(samples.random_frame(seed))
+}
+
+test "that holds for layers, for many breaks, and for names that lie over members" {
+  check_pointer(each(samples.roof_of_sticks(), samples.fraying_rope(12), samples.braced_bridge(12)))
+}
+
 test "even in a crowded frame, each layer adds a pixel" {
   shape = samples.braced_bridge(60)
   layers: List<Int?> = List.filled_by(shape.members.size, m => some(m % 9 + 1))

@@ -22,6 +22,7 @@
 10. If I type its layers in and run without a budget, I get the same lists and picture.
 11. With `--max-layers N`, the members of sticks between any two joints have at most N layers in all.
 12. I'm never shown a result that needs a pin or a roller to pull down, without being told which.
+13. Nothing that's invisible at that moment answers the pointer, or blocks it.
 
 ## Other rules
 - A frame moves freely when no forces balance the load, or when they balance it only as a pencil
@@ -73,6 +74,7 @@
   typed strengths is as wide as one layer.
 - Where members lie along each other, the narrower one is drawn over the wider, or else the later over
   the earlier. In a very crowded frame, a break's number can cover the members around it.
+- The pointer passes through a joint's name, to any member that's under it.
 - Loads and forces are shown to four significant digits, or to the nearest whole number if that's
   finer. A half rounds up.
 - The film lasts under half a minute, unless there are hundreds of breaks. Each is always shown by

@@ -86,8 +86,8 @@ fn Picture.shot_after(self, broken: Size) -> Size {
   @shots.partition_point(shot => shot.broken < broken)
 }
 
-fn Picture.shown_after(self, broken: Size, dimmed: F64 = 0.0) -> Html {
-  tracks.shown(@shot_after(broken), @shots.size, @shots.size, dimmed)
+fn Picture.shown_after(self, broken: Size) -> Html {
+  tracks.shown(@shot_after(broken), @shots.size, @shots.size)
 }
 
 fn Picture.header(self) -> Html {
@@ -128,9 +128,9 @@ fn Picture.changing_text(self, texts: [Text]) -> List<Html> {
   var parts = List<Html>(), from = 0
   for to in 1..=texts.size {
     if to < texts.size and texts[to] == texts[from] { continue }
-    opacity = if from <= @poster < to { 1 } else { 0 }
+    visibility = if from <= @poster < to { "visible" } else { "hidden" }
     parts.push(
-      "<text opacity='{opacity}'>{texts[from]}{tracks.shown(from, to, texts.size)}</text>\n"
+      "<text visibility='{visibility}'>{texts[from]}{tracks.shown(from, to, texts.size)}</text>\n"
     )
     from = to
   }
@@ -186,7 +186,7 @@ fn Picture.stubs(self) -> List<Html> {
     parts.push(
       @widened(
         member,
-        "<g opacity='0' stroke='#8a7350' stroke-linecap='butt'>{@shown_after(index + 1)}{halves}</g>\n",
+        "<g visibility='hidden' stroke='#8a7350' stroke-linecap='butt'>{@shown_after(index + 1)}{halves}</g>\n",
       )
     )
     parts.push(@flash(member, snap))
@@ -206,7 +206,7 @@ fn Picture.flash(self, member: Member, snap: Size) -> Html {
   })
 
   shown = tracks.shown(snap, snap + flash_shots, @shots.size)
-  "<path d='{rays.join("")}' opacity='0' stroke='#fff3b8' stroke-width='3'>{shown}</path>\n"
+  "<path d='{rays.join("")}' visibility='hidden' stroke='#fff3b8' stroke-width='3'>{shown}</path>\n"
 }
 
 fn Picture.joints(self) -> List<Html> { List.filled_by(@frame.joints.size, index => @joint(index)) }
@@ -226,11 +226,12 @@ fn Picture.joint(self, index: Size) -> Html {
     "<circle r='{radius}' fill='#111722' stroke='#dfe5ee' stroke-width='{pixels(radius / 3.0)}'/>"
   )
 
-  // In a crowded frame, names would hide the members.
+  // In a crowded frame, names would hide the members. They ignore the pointer, or the blank box
+  // around each would block it.
   if @stage.stick_width >= 3.5 {
     label = @stage.label_sides[index] * 20.0 + vec2(0.0, 4.5)
     parts.push(
-      "<text x='{pixels(label.x)}' y='{pixels(label.y)}' text-anchor='middle' font-size='13' stroke='#1b2433' stroke-width='3' paint-order='stroke'>{joint.name}</text>"
+      "<text x='{pixels(label.x)}' y='{pixels(label.y)}' text-anchor='middle' font-size='13' stroke='#1b2433' stroke-width='3' paint-order='stroke' pointer-events='none'>{joint.name}</text>"
     )
   }
 
@@ -283,7 +284,7 @@ fn Picture.badge(self, index: Size) -> Html {
   at = joints[member.from].mix(joints[member.to], 0.32)
   scale = (@stage.stick_width / 6.0).clamp(0.6, 1.0).round_to(2)
   """
-    <g transform="translate({pair(at)}) scale({scale})">{@shown_after(index + 1)}<circle r="11" fill="#f2c14e"/><text y="4.5" text-anchor="middle" font-size="13" font-weight="bold" fill="#111722">{index + 1}</text></g>
+    <g transform="translate({pair(at)}) scale({scale})">{@shown_after(index + 1)}<circle r="11" fill="#f2c14e"/><text y="4.5" text-anchor="middle" font-size="13" font-weight="bold" fill="#111722" pointer-events="none">{index + 1}</text></g>
 
     """
 }
@@ -292,9 +293,8 @@ fn Picture.failure_list(self, top: F64) -> List<Html> {
   if @breaks.is_empty() { return [] }
   var lines: List<Html> = ["<g fill='#8b98ad'>{list_row(report.headings, top)}</g>\n"]
   for index, cells in report.rows(@frame, @breaks) {
-    lines.push(
-      "<g>{@shown_after(index + 1, 0.25)}{list_row(cells, top + row_height * F64(index + 1))}</g>\n"
-    )
+    lit = tracks.lit(@shot_after(index + 1), @shots.size)
+    lines.push("<g>{lit}{list_row(cells, top + row_height * F64(index + 1))}</g>\n")
   }
 
   lines

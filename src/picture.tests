@@ -138,10 +138,10 @@ test "every number in the picture is finite" (seed: u64) {
   expect not drawn.contains("nan") and not drawn.contains("inf")
 }
 
-// When the first opacity in this part of the picture changes, as a share of the film.
+// When this part of the picture is first shown, hidden or lit, as a share of the film.
 fn first_change(part: Str) -> F64 {
-  opacity = part.cut_text(`attributeName="opacity"`).1 else panic("it's always shown")
-  times = opacity.cut_text(`keyTimes="0;`).1 else panic("it never changes")
+  steps = part.cut_text(`calcMode="discrete"`).1 else panic("it's always shown")
+  times = steps.cut_text(`keyTimes="0;`).1 else panic("it never changes")
   times.cut('"').0.cut(';').0.to_float() else panic("that isn't a time")
 }
 
@@ -157,7 +157,7 @@ test "each member vanishes as its row lights up, in the list's order" (seed: u64
       expect rows[at].contains(">{name}<")
       expect first_change(member_in(drawn, name)) == first_change(rows[at])
     } else {
-      expect not member_in(drawn, name).contains("opacity")
+      expect not ["opacity", "visibility"].any(way => member_in(drawn, name).contains(way))
     }
   }
 

@@ -52,11 +52,8 @@ pub fn unseen_members(marks: [Mark], is_falling: Bool) -> List<Text> {
 
   for order, mark in marks {
     if not is_member(mark) { continue }
-    seen = places_along(mark).count(at => if view.has(at) {
-      stands_out(mark, order, at, patches)
-    } else {
-      is_falling
-    })
+    seen = places_along(mark)
+      .count(at => if view.has(at) { stands_out(mark, order, at, patches) } else { is_falling })
 
     if not is_solid_line(mark) or seen < least_places_seen { unseen.push(mark.text) }
   }

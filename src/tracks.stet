@@ -27,20 +27,24 @@ pub fn strain(strains: [F64]) -> Html {
   track(:stroke, strains.map(value => Vec4.of(palette.strain_channels(value), 0.0)))
 }
 
-// Shows an element from shot `from` until just before shot `to`, out of `count`. At other times it
-// has the opacity `dimmed`.
-pub fn shown(from: Int, to: Int, count: Size, dimmed: F64 = 0.0) -> Html {
-  var steps = List<(Int, F64)>()
-  if from > 0 { steps.push((0, dimmed)) }
-  steps.push((from, 1.0))
-  if to < count { steps.push((to, dimmed)) }
-  values = steps.map(((_, opacity)) => "{opacity}")
+// Shows an element from shot `from` until just before shot `to`, out of `count`. This doesn't use
+// opacity, since a clear element still answers the pointer.
+pub fn shown(from: Int, to: Int, count: Size) -> Html {
+  var steps = List<(Int, Text)>()
+  if from > 0 { steps.push((0, "hidden")) }
+  steps.push((from, "visible"))
+  if to < count { steps.push((to, "hidden")) }
   element(
-    `animate attributeName="opacity" calcMode="discrete"`,
-    values,
+    `animate attributeName="visibility" calcMode="discrete"`,
+    steps.map(step => step.1),
     steps.map(step => step.0),
     count,
   )
+}
+
+// Dims an element until shot `from`.
+pub fn lit(from: Int, count: Size) -> Html {
+  element(`animate attributeName="opacity" calcMode="discrete"`, ["0.25", "1"], [0, from], count)
 }
 
 fn track(kind: Kind, samples: [Vec4<F64>]) -> Html {

@@ -6,9 +6,9 @@ test "a steady move needs only the shots where it starts and stops" {
 }
 
 test "an element is shown for just its shots" {
-  expect shown(0, 5, 11).text().contains(`values="1;0" keyTimes="0;0.5"`)
-  expect shown(2, 5, 11).text().contains(`values="0;1;0" keyTimes="0;0.2;0.5"`)
-  expect shown(2, 11, 11, 0.25).text().contains(`values="0.25;1" keyTimes="0;0.2"`)
+  expect shown(0, 5, 11).text().contains(`values="visible;hidden" keyTimes="0;0.5"`)
+  expect shown(2, 5, 11).text().contains(`values="hidden;visible;hidden" keyTimes="0;0.2;0.5"`)
+  expect lit(2, 11).text().contains(`values="0.25;1" keyTimes="0;0.2"`)
 }
 
 test "each shot of a very long film has a time of its own" {

@@ -111,6 +111,8 @@ fn is_plain(name: Str, value: Str) -> Bool {
     "x" | "y" | "cx" | "cy" | "r" | "rx" | "width" | "height" => value.to_float() is not none
     "opacity" | "stroke-width" | "font-size" => value.to_float() is not none
     "stroke" => color_in(value) is not none
+    "visibility" => value is "visible" | "hidden"
+    "pointer-events" => value == "none"
     "transform" => form_of(value) is "translate( )" | "translate( ) scale()" | "scale()"
     "d" | "fill" | "clip-path" | "id" | "href" | "offset" | "stop-color" => true
     "stroke-dasharray" | "stroke-linecap" | "stroke-linejoin" | "paint-order" => true
@@ -124,7 +126,8 @@ fn is_plain_animation(own: Map<Text, Text>) -> Bool {
   has_plain_values = match own["attributeName"] {
     "d" => values.all(value => is_one_line(value))
     "transform" => own.get("type") == "translate" and values.all(value => form_of(value) == " ")
-    "opacity" | "stroke" => values.all(value => is_plain(own["attributeName"], value))
+    "opacity" | "stroke" | "visibility" =>
+      values.all(value => is_plain(own["attributeName"], value))
     else => false
   }
 
@@ -147,7 +150,9 @@ pub fn Viewer.marks(self, shot: Int?) -> List<Mark> { @all_marks(shot, with_clea
 
 // Every shape that answers the pointer in this shot. An opacity of 0 doesn't stop that.
 pub fn Viewer.targets(self, shot: Int?) -> List<Mark> {
-  @all_marks(shot, with_clear: true).filter(mark => mark.is_painted and mark.tag is not "svg" | "g")
+  @all_marks(shot, with_clear: true).filter(mark => {
+    mark.is_painted and mark.tag is not "svg" | "g" and not mark.has("pointer-events", "none")
+  })
 }
 
 fn Viewer.all_marks(self, shot: Int?, with_clear: Bool) -> List<Mark> {
@@ -159,7 +164,10 @@ fn Viewer.all_marks(self, shot: Int?, with_clear: Bool) -> List<Mark> {
 fn Element.mark(self, earlier: [Mark?], shot: Int?, with_clear: Bool) -> Mark? {
   var opacity = 1.0, stroke = vec3(0.0, 0.0, 0.0), origin = vec2(0.0, 0.0), scale = 1.0
   var is_painted = @tag is "svg" | "g" | "path" | "rect" | "circle" | "text" | "use"
+  visibility = @value("visibility", shot)
+  if visibility == [0.0] { return none }
   if @parent is some(parent) {
+    if earlier[parent] is none and visibility == [1.0] { panic("it would show in a hidden group") }
     group = try earlier[parent]
     (opacity, stroke, origin, scale) = (group.opacity, group.stroke, group.origin, group.scale)
     is_painted = is_painted and group.is_painted and group.tag is "svg" | "g"
@@ -211,8 +219,12 @@ fn attributes(tag: Str) -> Map<Text, Text> {
 
 const separators = ascii_set(" M()")
 
-// A color's three channels, or the numbers in any other value.
+// A color's three channels, a visibility as 1 or 0, or the numbers in any other value.
 fn numbers_in(value: Str) -> List<F64> {
+  if value is "visible" | "hidden" {
+    return [if value == "visible" { 1.0 } else { 0.0 }]
+  }
+
   if color_in(value) is some(color) { return [color.x, color.y, color.z] }
   value.split_in(separators).filter_map(word => word.to_float())
 }
@@ -240,10 +252,24 @@ test "moves, colors and hides what's in a group" {
   expect viewer.marks(3).size == 1 and viewer.marks(none).size == 1
 }
 
+test "a clear shape answers the pointer, but a hidden one doesn't" {
+  (attribute, is_seen, answers) = each(
+    ("opacity='0.5'", true, true),
+    ("opacity='0'", false, true),
+    ("visibility='hidden'", false, false),
+    ("pointer-events='none'", true, false),
+  )
+
+  viewer = Viewer("<svg><g {attribute}><circle r='1'/></g></svg>")
+  expect viewer.marks(none).any(mark => mark.tag == "circle") == is_seen
+  expect viewer.targets(none).any(mark => mark.tag == "circle") == answers
+}
+
 test "refuses the ways of hiding a thing that it doesn't follow" {
   inside = each(
     "<g display='none'/>",
-    "<g visibility='hidden'/>",
+    "<g visibility='collapse'/>",
+    "<g pointer-events='all'/>",
     "<g stroke-opacity='0'/>",
     "<g style='opacity: 0'/>",
     "<g mask='url(#inside)'/>",

@@ -24,6 +24,7 @@ pub data Ending { outcome: Outcome, poses: List<Pose> }
 pub fn Ending.new(frame: Frame, stage: Stage, broken: Set<Size>) -> Ending {
   // Rule 7, for the poses that are filmed.
   claim (result.outcome is :catches_itself) == stays_up(frame, stage, result.poses)
+  claim if result.outcome is :catches_itself { stays_in_place(stage, result.poses) }
 
   // Rule 8. A pin tears out just where that's needed, and is enough.
   claim (result.outcome is :falls)
@@ -103,6 +104,15 @@ spec fn stays_up(frame: Frame, stage: Stage, poses: [Pose]) -> Bool {
       if joint.share > 0.0 and j < pose.joints.size and j < stage.joints.size {
         not ((pose.joints[j] - stage.joints[j]).length() >= 40.0)
       }
+    }
+  }
+}
+
+// No joint at all gets 40 pixels from its place.
+spec fn stays_in_place(stage: Stage, poses: [Pose]) -> Bool {
+  every pose in poses {
+    every j, place in stage.joints {
+      if j < pose.joints.size { not ((pose.joints[j] - place).length() >= 40.0) }
     }
   }
 }

@@ -298,24 +298,35 @@ fn Showing.says_it_catches_itself(self) -> Bool {
   @last_caption() == "{@verdict} What is left catches itself."
 }
 
+fn Showing.says_the_load_barely_moves(self) -> Bool {
+  @last_caption() == "{@verdict} The load barely moves."
+}
+
 fn Showing.torn_pin(self) -> Size? {
   @joints_where(joint => @last_caption() == "{@verdict} The pin at {joint.name} tears out.").first()
 }
 
-// A loaded joint moves 40 pixels, or else the caption says why not. The sag doesn't count, so each
-// joint is allowed as much as it ever had.
-fn Showing.check_ending(self) {
-  expect @last_caption() == @verdict or @says_it_catches_itself() or @torn_pin() is not none
+// The most that a joint sags before the fall.
+fn Showing.sag(self, joint: Size) -> F64 {
   loading = @screens.filter(screen => screen.rows.size < @broken.size) + [@last_snap()]
-  var may_have_fallen = false
-  for j in @joints_where(joint => joint.share > 0.0) {
-    sag = loading.map(screen => (screen.joints[j] - loading[0].joints[j]).length()).max()
-      else panic("there are shots")
-    if @says_it_catches_itself() { expect @reach(j) - sag < 41.0 }
-    if @reach(j) + sag > 39.0 { may_have_fallen = true }
-  }
+  loading.map(screen => (screen.joints[joint] - loading[0].joints[joint]).length()).max()
+    else panic("there are shots")
+}
 
-  expect may_have_fallen or @says_it_catches_itself()
+// A loaded joint moves 40 pixels, or else the caption says whether any other does. The sag doesn't
+// count, so each joint is allowed as much as it ever had.
+fn Showing.check_ending(self) {
+  loaded = @joints_where(joint => joint.share > 0.0)
+  unloaded = @joints_where(joint => joint.share == 0.0)
+  if @says_it_catches_itself() {
+    for j in loaded + unloaded { expect @reach(j) - @sag(j) < 41.0 }
+  } else if @says_the_load_barely_moves() {
+    for j in loaded { expect @reach(j) - @sag(j) < 41.0 }
+    expect unloaded.any(j => @reach(j) + @sag(j) > 39.0)
+  } else {
+    expect @last_caption() == @verdict or @torn_pin() is not none
+    expect loaded.any(j => @reach(j) + @sag(j) > 39.0)
+  }
 }
 
 // No pin moves unless the caption names it, and that one holds until the last break.

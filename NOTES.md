@@ -13,8 +13,9 @@
 5. The frame falls when it can move freely, and no sooner.
 6. The picture tells the same story as the list: the same members and no others, in the same order,
    at the same loads.
-7. Every picture either shows a loaded joint move 40 pixels, or says that what is left catches
-   itself, and never both. The exaggerated sag doesn't count.
+7. Every picture shows a loaded joint move 40 pixels, or else says just one of two things: that what
+   is left catches itself, if no joint moves that far, or that the load barely moves. The exaggerated
+   sag doesn't count.
 8. A pin tears out only after the last listed failure, and only where the frame would otherwise stay
    up.
 9. The design that a budget chooses never exceeds that budget, never falls at a lower load than mine,

@@ -10,7 +10,7 @@ const falling_shots = 150
 // In pixels. A frame stays up if no loaded joint gets this far from its place.
 const least_fall = 40.0
 
-pub type Outcome = falls | tears_out(pin: Size) | catches_itself
+pub type Outcome = falls | tears_out(pin: Size) | load_barely_moves | catches_itself
 
 spec fn Outcome.torn(self) -> Size? {
   if self is :tears_out(pin) { pin } else { none }
@@ -23,15 +23,17 @@ pub data Ending { outcome: Outcome, poses: List<Pose> }
 
 pub fn Ending.new(frame: Frame, stage: Stage, broken: Set<Size>) -> Ending {
   // Rule 7, for the poses that are filmed.
-  claim (result.outcome is :catches_itself) == stays_up(frame, stage, result.poses)
-  claim if result.outcome is :catches_itself { stays_in_place(stage, result.poses) }
+  claim (result.outcome is :load_barely_moves | :catches_itself)
+    == stays_up(frame, stage, result.poses)
+  claim (result.outcome is :catches_itself) == stays_in_place(stage, result.poses)
 
   // Rule 8. A pin tears out just where that's needed, and is enough.
   claim (result.outcome is :falls)
     != stays_up(frame, stage, record_fall(frame, stage, broken, none))
   claim if result.outcome is :tears_out(pin) { is_last_of_several(frame, broken, pin) }
   claim every pin in 0..frame.joints.size {
-    if result.outcome is :catches_itself and is_last_of_several(frame, broken, pin) {
+    if result.outcome is :load_barely_moves | :catches_itself
+        and is_last_of_several(frame, broken, pin) {
       stays_up(frame, stage, record_fall(frame, stage, broken, pin))
     }
   }
@@ -47,7 +49,13 @@ pub fn Ending.new(frame: Frame, stage: Stage, broken: Set<Size>) -> Ending {
     if comes_down(frame, stage, torn) { return Ending { outcome: :tears_out(pin), poses: torn } }
   }
 
-  Ending { outcome: :catches_itself, poses: pinned }
+  outcome: Outcome = if any_joint_falls(stage, pinned) {
+    :load_barely_moves
+  } else {
+    :catches_itself
+  }
+
+  Ending { outcome, poses: pinned }
 }
 
 fn record_fall(frame: Frame, stage: Stage, broken: Set<Size>, torn: Size?) -> List<Pose> {
@@ -70,6 +78,18 @@ fn comes_down(frame: Frame, stage: Stage, poses: [Pose]) -> Bool {
     for index, joint in frame.joints {
       move = pose.joints[index] - stage.joints[index]
       if joint.share > 0.0 and move.length() >= least_fall { return true }
+    }
+  }
+
+  false
+}
+
+fn any_joint_falls(stage: Stage, poses: [Pose]) -> Bool {
+  claim result != stays_in_place(stage, poses)
+
+  for pose in poses {
+    for index, place in stage.joints {
+      if (pose.joints[index] - place).length() >= least_fall { return true }
     }
   }
 

@@ -118,6 +118,7 @@ fn Picture.last_caption(self) -> Text {
   match @outcome {
     :falls => verdict
     :tears_out(pin) => "{verdict} The pin at {@frame.joints[pin].name} tears out."
+    :load_barely_moves => "{verdict} The load barely moves."
     :catches_itself => "{verdict} What is left catches itself."
   }
 }

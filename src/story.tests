@@ -525,7 +525,8 @@ test "a loose part that swings away doesn't count as the frame coming down" {
 test "a Warren, Pratt, Howe or cross-braced bridge on two pins comes down" {
   set_time_limit(120s)
   showing = checked_showing(samples.truss_on_two_pins(each(samples.Truss.all), u64(each(0..10))))
-  expect not showing.says_it_catches_itself() and showing.drop() > 50.0
+  expect not showing.says_it_catches_itself() and not showing.says_the_load_barely_moves()
+  expect showing.drop() > 50.0
 }
 
 // A stiff deck on parallel posts that lean to the right. It folds when its one brace breaks, but

@@ -46,6 +46,16 @@ def braced_grid(width, height):
     return "\n".join(lines)
 
 
+def bridge_on_two_pins(panels):
+    lines = []
+    for i in range(panels + 1):
+        lines += [f"joint B{i} {i} 0", f"joint T{i} {i} 1", f"member B{i} T{i} 400 150"]
+    for i in range(panels):
+        lines += [f"member {a}{i} {b}{i + 1} 400 150" for a, b in ["BT", "BB", "TT", "TB"]]
+    lines += ["support B0 pin", f"support B{panels} pin", f"load B{panels // 2}"]
+    return "\n".join(lines)
+
+
 # By hand: half the load, 22 from the middle, is held by a top chord 9 up. 150 * 9 / 11 = 122.7.
 check((examples / "warren.txt").read_text(), "The frame falls at 122.7 N, after 1 failure.")
 check(
@@ -65,6 +75,18 @@ check(
     braced_grid(60, 15),
     "The frame falls at 198.9 N, after 58 failures.",
     " What is left catches itself.",
+)
+
+# A very long bridge on two pins would hang from its straight bottom chord, as a short one would.
+check(
+    bridge_on_two_pins(140),
+    "The frame falls at 4.524 N, after 2 failures.",
+    " The pin at B140 tears out.",
+)
+check(
+    bridge_on_two_pins(1000),
+    "The frame falls at 0.6301 N, after 2 failures.",
+    " The pin at B1000 tears out.",
 )
 
 check(

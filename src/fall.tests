@@ -46,6 +46,36 @@ test "members keep their lengths, pins hold, and nothing goes through the floor"
   }
 }
 
+// A straight line of sticks between two pins, at any slope, with its load anywhere along it. Its
+// joints come first, and it may have a truss on top that's hinged over the load.
+fn taut_line(panels: Int, seed: u64) -> Frame {
+  var rng = random.new(seed), text = ""
+  (slope, loaded, has_truss) = (rng.float() - 0.5, rng.between(1, panels - 1), rng.chance(0.5))
+  for i in 0..=panels { text += "joint b{i} {i} {slope * F64(i)}; " }
+  for i in 0..panels {
+    text += "member b{i} b{i + 1} 1 1; "
+    if not has_truss { continue }
+    text += "joint t{i} {i}.5 {slope * F64(i) + 1.0}; member b{i} t{i} 1 1; member t{i} b{i + 1} 1 1; "
+    if i > 0 and i != loaded { text += "member t{i - 1} t{i} 1 1; " }
+  }
+
+  frame_of("{text}support b0 pin; support b{panels} pin; load b{loaded}")
+}
+
+type Panels = Int where 2 <= it <= 1000
+
+// Sticks that can't stretch wouldn't let it move at all. It's lowest within the first half second.
+test "a straight line between two pins stays up, however long it is" (panels: Panels, seed: u64) {
+  set_time_limit(120s)
+  whole = taut_line(panels, seed)
+  placed = Stage(whole)
+  var falling = Fall(whole, placed, Set(), none)
+  for _ in 0..15 {
+    falling.advance(0.04)
+    for j, at in falling.joints()[..panels] { expect (at - placed.joints[j]).length() < 30.0 }
+  }
+}
+
 // The least height, in pixels down the picture, that the first bucket reaches in the fall.
 fn top_of_bucket(whole: Frame) -> F64 {
   var falling = fall_of(whole), top = falling.buckets()[0].y

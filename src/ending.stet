@@ -8,7 +8,7 @@ import ./stage { Stage }
 const falling_shots = 150
 
 // In pixels. A frame stays up if no loaded joint gets this far from its place.
-const least_fall = 40.0
+pub const least_fall = 40.0
 
 pub type Outcome = falls | tears_out(pin: Size) | load_barely_moves | catches_itself
 

@@ -1,11 +1,12 @@
 // Lets what's left of the frame fall. This is for the eye, in pixels, and breaks nothing more.
 //
 // The joints and buckets are weights. In each small step they fly freely, and are then moved back
-// to where the members, ropes, supports and ground allow.
+// to where the members, ropes, tethers, supports and ground allow.
 import random
 import vectors { vec2 }
 import ./frame { Frame, Point, Support }
 import ./stage { Block, Stage, rope_length, support_height }
+import ./tether { Tether }
 
 // In pixels and seconds. It's far less than a model's real gravity, so the fall is in slow motion.
 pub const gravity = 620.0
@@ -38,6 +39,7 @@ pub type Fall {
   bodies: List<Body>,
   joint_count: Size,
   links: List<Link>,
+  tethers: List<Tether>,
   rails: List<Rail>,
   banks: List<Block>,
   floor: F64,
@@ -67,6 +69,9 @@ pub fn Fall.new(frame: Frame, stage: Stage, broken: Set<Size>, torn: Size?) -> F
     links.push(Link { from: member.from, to: member.to, length, can_slacken: false })
   }
 
+  pins = List.filled_by(joints.size, j => j).filter(j => bodies[j].lightness == vec2(0.0, 0.0))
+  tethers = tether.for_taut_lines(joints, links.map(link => (Int(link.from), Int(link.to))), pins)
+
   for index, at in stage.hanging_buckets(joints) {
     bucket = stage.buckets[index]
     mass = load_weight * F64(joints.size) * frame.joints[bucket.joint].share
@@ -87,7 +92,7 @@ pub fn Fall.new(frame: Frame, stage: Stage, broken: Set<Size>, torn: Size?) -> F
     }
   }
 
-  Fall { bodies, joint_count: joints.size, links, rails, banks, floor: stage.floor }
+  Fall { bodies, joint_count: joints.size, links, tethers, rails, banks, floor: stage.floor }
 }
 
 pub fn Fall.joints(self) -> List<Point> { @bodies[..@joint_count].map(body => body.at) }
@@ -102,6 +107,7 @@ pub fn Fall.advance(edit self, seconds: F64) {
     // up.
     for link in @links { pull_together(edit @bodies, link) }
     for link in reverse @links { pull_together(edit @bodies, link) }
+    for held in @tethers { @bodies[held.joint].keep_within(held) }
     for rail in @rails { @bodies[rail.joint].leave_if_off(rail.block) }
     for edit body in @bodies {
       for bank in @banks { body.keep_out_of(bank) }
@@ -128,6 +134,12 @@ fn pull_together(edit bodies: [Body], link: Link) {
   pull = along * ((length - link.length) / (give + own_give))
   bodies[link.from].at += pull * from.lightness
   bodies[link.to].at -= pull * to.lightness
+}
+
+fn Body.keep_within(edit self, held: Tether) {
+  span = @at - held.pin
+  length = span.length()
+  if length > held.reach { @at -= span * @lightness * (1.0 - held.reach / length) }
 }
 
 fn Body.leave_if_off(edit self, block: Block) {

@@ -76,6 +76,17 @@ test "a straight line between two pins stays up, however long it is" (panels: Pa
   }
 }
 
+test "a long line drops once it's cut through, or loses a pin" {
+  whole = taut_line(200, u64(each(0..4)))
+  placed = Stage(whole)
+  loaded = placed.buckets[0].joint
+  all: List<Size> = List.filled_by(whole.members.size, m => m)
+  cut = all.filter(m => whole.members[m].from == loaded)
+  var falling = each(Fall(whole, placed, Set.of(cut), none), Fall(whole, placed, Set(), 200))
+  falling.advance(0.6)
+  expect falling.joints()[loaded].y > placed.joints[loaded].y + 40.0
+}
+
 // The least height, in pixels down the picture, that the first bucket reaches in the fall.
 fn top_of_bucket(whole: Frame) -> F64 {
   var falling = fall_of(whole), top = falling.buckets()[0].y
@@ -140,6 +151,15 @@ test "nothing but its weight drives a frame whose pin tears out" (seed: u64) {
   set_time_limit(120s)
   whole = samples.random_frame(seed)
   check_gains_no_energy(whole, whole.joints.find_last_where(joint => joint.support is :pin))
+}
+
+test "nothing but its weight drives a long line that its tethers hold" {
+  set_time_limit(120s)
+  var whole = taut_line(120, u64(each(0..3)))
+  pitch = each(0.0, 0.05)
+  for j, edit joint in whole.joints[..120] { joint.at.y += pitch * F64(min(j, 120 - j)) }
+  expect not fall_of(whole).tethers.is_empty()
+  check_gains_no_energy(whole)
 }
 
 test "a joint whose pin tears out drops from its stand to the bank" {

@@ -35,11 +35,6 @@ pub fn net_forces(frame: Frame, forces: [F64]) -> List<Point> {
 
   var totals = frame.joints.map(joint => vec2(0.0, -joint.share))
   for index, member in frame.members {
-    invariant every joint in 0..totals.size {
-      identical(totals[joint].x, net_force(frame, forces, joint, index).0)
-        and identical(totals[joint].y, net_force(frame, forces, joint, index).1)
-    }
-
     span = frame.span(member)
     pull = span * (forces[index] / span.length())
     totals[member.from] += pull

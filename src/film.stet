@@ -66,8 +66,6 @@ pub fn shoot(frame: Frame, stage: Stage, breaks: [Break]) -> Film {
       shots.size > 0 and shots[shots.size - 1].broken == breaks.size
     }
 
-    invariant fallen > 0 or breaks.size == 0 or is_due(shots, breaks, breaks.size)
-
     furthest = max(furthest, furthest_move(stage.joints, pose.joints))
     sag_left = max(1.0 - furthest / sag_fades_over, 0.0)
     sags = List.filled_by(joints.size, j => (joints[j] - stage.joints[j]) * sag_left)

@@ -13,6 +13,7 @@ proof fn one_member_between(members: [Member], a: Int, b: Int, max_layers: Layer
   if layers_if_between(last, a, b) == 0 {
     one_member_between(rest, a, b, max_layers)
   } else {
+    // Any other member of sticks there would be a repeat.
     prove every member in rest { layers_if_between(member, a, b) == 0 }
   }
 }

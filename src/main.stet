@@ -132,7 +132,8 @@ fn run(options: Options) {
   // Rule 12. The warnings come first, so that nothing is shown without them, even if a write fails.
   claim before write(_, _) {
     last collapse.load_until_it_drops(loaded) returned found
-      and last warn_of_uplift(checked, steps) returned _
+      and warn_of_uplift returned _
+      and last uplift.supports_that_pull(checked, steps) returned _
       and identical(checked, loaded)
       and identical(steps, found)
   }

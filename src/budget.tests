@@ -1,4 +1,4 @@
-import ./samples { frame_of }
+import ./samples { frame_of, hook_of_sticks }
 import ./statics
 import ./workshop
 
@@ -7,17 +7,17 @@ fn layers_for(description: Str, budget: Budget, max_layers: Layers = 9) -> List<
 }
 
 // Each layer takes two sticks.
-const hook = "stick 1 50 10 10; joint A 0 2; joint B 0 0; support A pin; load B; member A B"
+const long_hook = hook_of_sticks(length: "2")
 
 test "a layer is added only if all of its sticks fit, and never a tenth" {
   (budget, layers) = each((2, 1), (3, 1), (4, 2), (17, 8), (18, 9), (10_000, 9))
-  expect layers_for(hook, budget) == [layers]
+  expect layers_for(long_hook, budget) == [layers]
 }
 
 test "a member stops at the limit on layers, or sooner if the sticks run out" {
   max_layers = each(1..=9)
-  expect layers_for(hook, 10_000, max_layers) == [max_layers]
-  expect layers_for(hook, 8, max_layers) == [min(max_layers, 4)]
+  expect layers_for(long_hook, 10_000, max_layers) == [max_layers]
+  expect layers_for(long_hook, 8, max_layers) == [min(max_layers, 4)]
 }
 
 test "a member that's at the limit is passed over for the next one to break" {
@@ -30,14 +30,15 @@ test "a member that's at the limit is passed over for the next one to break" {
 }
 
 test "the limit doesn't touch a member with typed strengths, whatever its stiffness" {
-  tied = "{hook}; member A B 5 5 {each(2, 3, 1000)}"
+  tied = "{long_hook}; member A B 5 5 {each(2, 3, 1000)}"
   expect best_design(frame_of(tied), 100, 1) == frame_of(tied)
-  expect best_design(frame_of(tied), 100, 2) == frame_of(tied.replace("A B;", "A B 2;"))
+  expect best_design(frame_of(tied), 100, 2) == frame_of(tied.replace("A B 1;", "A B 2;"))
 }
 
 test "a frame that's already over the limit is refused, for its first such member" {
   thick = """
-    {hook} 2; joint C 0 2; support C pin; member C B 3; joint D 0 2; support D pin; member D B 4
+    {hook_of_sticks(length: "2", layers: 2)}
+    joint C 0 2; support C pin; member C B 3; joint D 0 2; support D pin; member D B 4
     """
   expect layers_for(thick, 100, 1) fails Refusal.too_thick(0)
   expect layers_for(thick, 100, 2) fails Refusal.too_thick(1)
@@ -47,7 +48,7 @@ test "a frame that's already over the limit is refused, for its first such membe
 }
 
 test "no layer is added that would take a strength out of range" {
-  expect layers_for(hook.replace("50 10 10", each("3e8 10 10", "50 3e8 1e9")), 100) == [3]
+  expect layers_for(long_hook.replace("50 10 10", each("3e8 10 10", "50 3e8 1e9")), 100) == [3]
 }
 
 test "a member whose layer doesn't fit is passed over for the next one to break" {

@@ -1,5 +1,5 @@
 import ./model
-import ./samples { frame_of }
+import ./samples { frame_of, hook_of_sticks }
 import ./workshop
 
 fn text_for(frame: Frame) -> Text { text(frame, collapse.load_until_it_drops(frame)) }
@@ -9,20 +9,19 @@ fn first_rows(frame: Frame) -> List<Text> {
   List.filled_by(frame.members.size, index => row(frame, first, index).join(", "))
 }
 
-const hook = "stick 1 50 10 10; joint A 0 1; joint B 0 0; support A pin; load B; member A B"
-
 test "one stick is 1 stick" {
-  expect text_for(frame_of(hook)).ends_with("\nIt uses 1 stick, and holds 50 N per stick.\n")
-  expect text_for(frame_of(hook.replace("A 0 1", "A 1 0"))) == "It uses 1 stick.\n"
+  expect text_for(frame_of(hook_of_sticks()))
+    .ends_with("\nIt uses 1 stick, and holds 50 N per stick.\n")
+  expect text_for(frame_of(hook_of_sticks().replace("A 0 1", "A 1 0"))) == "It uses 1 stick.\n"
 }
 
 test "a large count has no commas, like the other figures" {
-  expect text_for(frame_of(hook.replace("A 0 1", "A 0 1250")))
+  expect text_for(frame_of(hook_of_sticks(length: "1250")))
     .ends_with("\nIt uses 1250 sticks, and holds 0.04 N per stick.\n")
 }
 
 test "the table is from before the first break, and the total is for the load that it falls at" {
-  expect text_for(frame_of("{hook}; member A B 5 5")) == """
+  expect text_for(frame_of("{hook_of_sticks()}; member A B 5 5")) == """
     Member  Layers  Sticks  Force  Strength  Strain
     A-B          1       1    5 N      50 N     10%
     A-B          -       -    5 N       5 N    100%
@@ -43,7 +42,7 @@ test "a push is rounded as its size would be" {
 // A hook, and beside it a post that has this much of a load of a million.
 fn hook_and_post(share: F64, push: F64) -> Frame {
   frame_of("""
-    {hook.replace("load B", "load B {1e6 - share}")}
+    {hook_of_sticks().replace("load B", "load B {1e6 - share}")}
     joint C 1 0; joint D 1 1; support C pin; support D slider; load D {share}; member C D 70 {push}
     """)
 }
@@ -66,7 +65,7 @@ test "half a percent rounds up, on whichever side of it the solver comes out" {
 }
 
 test "a unit or a joint's name can't send codes to the terminal" {
-  var roof = Frame { ..samples.roof_of_sticks(), unit: "\u{1b}c" }
+  var roof = Frame { ..frame_of(samples.roof_of_sticks), unit: "\u{1b}c" }
   roof.joints[2].name = "\u{1b}[2J"
   expect not text_for(roof).has(27)
 }

@@ -1,16 +1,9 @@
 // These tests run the real main on a simulated machine.
 import server/scenarios { CommandResult, read_file, run_command, write_file }
-import ./samples
+import ./samples { roof_of_sticks, warren_of_sticks }
 import ./workshop
 
-const hook = """
-  title Hook
-  joint top 0 1
-  joint end 0 0
-  support top pin
-  member top end 50 10
-  load end
-  """
+const hook_file = "title Hook; {samples.hook("50 10", top: "top", end: "end")}".replace("; ", "\n")
 
 const hook_report = """
   Hook
@@ -23,13 +16,13 @@ const hook_report = """
   """
 
 fn with_tool(scene: fn()) {
-  scenarios.run(main, autostart: false, files: [("hook", hook)], scene)
+  scenarios.run(main, autostart: false, files: [("hook", hook_file)], scene)
 }
 
 test "reads a file or standard input" with scenarios {
   with_tool(() => {
     expect run_command("hook") == CommandResult { stdout: hook_report }
-    expect run_command("", input: hook) == run_command("hook")
+    expect run_command("", input: hook_file) == run_command("hook")
   })
 }
 
@@ -47,7 +40,7 @@ test "says what's wrong with its input" with scenarios {
 
 test "refuses a frame that it can't work out, and saves no picture" with scenarios {
   with_tool(() => {
-    lopsided = "{hook}\njoint tip 0 2\nmember top tip 1 1\nload tip 1e-9"
+    lopsided = "{hook_file}\njoint tip 0 2\nmember top tip 1 1\nload tip 1e-9"
     expect run_command("-o hook.svg", input: lopsided) == CommandResult {
       exit_code: 1,
       stderr: "drops: the frame's forces can't be worked out accurately enough to balance\n",
@@ -73,16 +66,16 @@ test "a run that fails leaves the files as they were" with scenarios {
       stderr: "drops: the picture would overwrite the frame's description\n",
     }
 
-    expect run_command("-o hook", input: hook) == run_command("hook -o hook")
+    expect run_command("-o hook", input: hook_file) == run_command("hook -o hook")
     expect run_command("-o hook", input: "nonsense").exit_code == 1
     expect run_command("hook -o missing/hook.svg").exit_code == 3
-    expect read_file("hook") == hook
+    expect read_file("hook") == hook_file
   })
 }
 
 test "the picture replaces any other file, even one of the description's size" with scenarios {
   with_tool(() => {
-    write_file("hook.svg", hook.replace("Hook", "Look"))
+    write_file("hook.svg", hook_file.replace("Hook", "Look"))
     expect run_command("hook -o hook.svg") == CommandResult { stdout: hook_report }
     expect read_file("hook.svg") == run_command("hook -o -").stdout
   })
@@ -92,12 +85,6 @@ test "the picture replaces any other file, even one of the description's size" w
 fn run_on(arguments: Str, description: Str) -> CommandResult {
   run_command(arguments, input: description.replace("; ", "\n"))
 }
-
-const small_roof = """
-  title A small roof
-  stick 4 100 60 25; joint A 0 0; joint B 8 0; joint C 4 3; support A pin; support B roller
-  member A B; member A C 2; member C B; load C
-  """
 
 test "a frame of sticks gets a cutting list" with scenarios {
   with_tool(() => {
@@ -117,8 +104,8 @@ test "a frame of sticks gets a cutting list" with scenarios {
       It uses 8 sticks, and holds 2.4 N per stick.
 
       """
-    expect run_on("-o out.svg", small_roof) == CommandResult { stdout: lists }
-    expect read_file("out.svg") == run_on("-o -", small_roof).stdout
+    expect run_on("-o out.svg", roof_of_sticks) == CommandResult { stdout: lists }
+    expect read_file("out.svg") == run_on("-o -", roof_of_sticks).stdout
   })
 }
 
@@ -182,32 +169,23 @@ test "a force that shows as 0 keeps its true strain" with scenarios {
 test "a stick line that no member uses changes nothing" with scenarios {
   with_tool(() => {
     arguments = each("", "-o -")
-    expect run_on(arguments, "stick 4 100 60 25; {hook}") == run_on(arguments, hook)
+    expect run_on(arguments, "stick 4 100 60 25; {hook_file}") == run_on(arguments, hook_file)
   })
 }
 
 test "too many layers are a mistake on that line" with scenarios {
   with_tool(() => {
-    expect run_on("", small_roof.replace("A C 2", "A C 10")) == CommandResult {
+    expect run_on("", roof_of_sticks.replace("A C 2", "A C 10")) == CommandResult {
       exit_code: 1,
       stderr: "drops: line 9: a member has 1 to 9 whole layers, not 10\n",
     }
   })
 }
 
-const warren = """
-  title Warren truss
-  stick 11.4 400 300 50; joint A 0 0; joint B 11.4 0; joint C 22.8 0; joint D 34.2 0
-  joint E 45.6 0; joint F 5.7 9; joint G 17.1 9; joint H 28.5 9; joint I 39.9 9; support A pin
-  support E roller; load C; member A B; member B C; member C D; member D E; member F G
-  member G H; member H I; member A F; member F B; member B G; member G C; member C H; member H D
-  member D I; member I E
-  """
-
 test "a budget thickens the members that break first" with scenarios {
   with_tool(() => {
     lists = """
-      Warren truss
+      Warren truss of sticks
 
       #     Load  Member  Failure  Force  Strength
       1  773.9 N  A-F     buckled  458 N     458 N
@@ -234,7 +212,7 @@ test "a budget thickens the members that break first" with scenarios {
       It uses 32 sticks, and holds 24.19 N per stick.
 
       """
-    expect run_on("--budget 32 -o out.svg", warren) == CommandResult { stdout: lists }
+    expect run_on("--budget 32 -o out.svg", warren_of_sticks) == CommandResult { stdout: lists }
   })
 }
 
@@ -328,34 +306,35 @@ test "a frame that never stands gets no layers, and only a count" with scenarios
 
 test "a budget is refused for a frame with no sticks, or too many" with scenarios {
   with_tool(() => {
-    expect run_on("--budget 7 -o out.svg", small_roof) == CommandResult {
+    expect run_on("--budget 7 -o out.svg", roof_of_sticks) == CommandResult {
       exit_code: 1,
       stderr: "drops: the frame already uses 8 sticks, which is over the budget of 7\n",
     }
 
-    expect run_on("--budget 7 -o out.svg", each(hook, "stick 1 1 1 1; {hook}")) == CommandResult {
-      exit_code: 1,
-      stderr: "drops: a budget needs a member that's made of sticks\n",
-    }
+    expect run_on("--budget 7 -o out.svg", each(hook_file, "stick 1 1 1 1; {hook_file}"))
+      == CommandResult {
+        exit_code: 1,
+        stderr: "drops: a budget needs a member that's made of sticks\n",
+      }
 
     expect read_file("out.svg") is none
-    expect run_on("--budget 8", small_roof) == run_on("", small_roof)
+    expect run_on("--budget 8", roof_of_sticks) == run_on("", roof_of_sticks)
   })
 }
 
 test "a budget is a whole number from 1 to 10000" with scenarios {
   with_tool(() => {
-    bad = run_on("--budget {each("0", "10001", "-1", "8.5", "many", "")}", small_roof)
+    bad = run_on("--budget {each("0", "10001", "-1", "8.5", "many", "")}", roof_of_sticks)
     expect bad.exit_code == 2 and bad.stdout == ""
-    expect run_on("--budget 10000", small_roof).exit_code == 0
-    expect run_on("--budget 1", "stick 1 1 1 1; {hook}; member top end").exit_code == 0
+    expect run_on("--budget 10000", roof_of_sticks).exit_code == 0
+    expect run_on("--budget 1", "stick 1 1 1 1; {hook_file}; member top end").exit_code == 0
   })
 }
 
 test "a limit on layers holds in the lists and the picture" with scenarios {
   with_tool(() => {
     lists = """
-      Warren truss
+      Warren truss of sticks
 
       #     Load  Member  Failure  Force  Strength
       1  710.5 N  G-H     crushed  900 N     900 N
@@ -382,7 +361,7 @@ test "a limit on layers holds in the lists and the picture" with scenarios {
       It uses 31 sticks, and holds 22.92 N per stick.
 
       """
-    expect run_on("--budget 100 --max-layers 3 -o out.svg", warren)
+    expect run_on("--budget 100 --max-layers 3 -o out.svg", warren_of_sticks)
       == CommandResult { stdout: lists }
     drawn = read_file("out.svg") else panic("the picture was saved")
     expect drawn.count(": 3 layers, ") == 3
@@ -408,7 +387,7 @@ test "a frame may start with a member at the limit" with scenarios {
       It uses 10 sticks, and holds 14.4 N per stick.
 
       """
-    expect run_on("--budget 100 --max-layers 2", small_roof) == CommandResult { stdout: lists }
+    expect run_on("--budget 100 --max-layers 2", roof_of_sticks) == CommandResult { stdout: lists }
   })
 }
 
@@ -466,7 +445,7 @@ test "a limit of one layer adds none" with scenarios {
 
 test "a frame that's already over the limit is refused, and saves no picture" with scenarios {
   with_tool(() => {
-    expect run_on("--budget 100 --max-layers 1 -o out.svg", small_roof) == CommandResult {
+    expect run_on("--budget 100 --max-layers 1 -o out.svg", roof_of_sticks) == CommandResult {
       exit_code: 1,
       stderr: "drops: A-C already has 2 layers, which is over the limit of 1\n",
     }
@@ -478,14 +457,14 @@ test "a frame that's already over the limit is refused, and saves no picture" wi
 test "a limit on layers is a whole number from 1 to 9" with scenarios {
   with_tool(() => {
     limit = each("0", "10", "-1", "2.5", "2.0", "many", "")
-    bad = run_on("{each("--budget 20", "")} --max-layers {limit}", small_roof)
+    bad = run_on("{each("--budget 20", "")} --max-layers {limit}", roof_of_sticks)
     expect bad.exit_code == 2 and bad.stdout == "" and bad.stderr.contains("--max-layers")
   })
 }
 
 test "a limit on layers needs a budget" with scenarios {
   with_tool(() => {
-    bad = run_on("--max-layers {each(3, 9)}", small_roof)
+    bad = run_on("--max-layers {each(3, 9)}", roof_of_sticks)
     expect bad.exit_code == 2 and bad.stdout == ""
     expect bad.stderr.contains("--max-layers needs --budget")
   })
@@ -522,16 +501,12 @@ test "no design that's shown is over the limit" (seed: u64, limit: Layers) with 
   })
 }
 
-// examples/warren.txt, with its load beyond the pin.
-const overhang = """
-  title An overhang
-  joint A 0 0; joint B 11 0; joint C 22 0; joint D 33 0; joint E 44 0; joint F 5.5 9
-  joint G 16.5 9; joint H 27.5 9; joint I 38.5 9; support A roller; support D pin; load E
-  member A B 400 150; member B C 400 150; member C D 400 150; member D E 400 150
-  member F G 400 150; member G H 400 150; member H I 400 150; member A F 400 150
-  member F B 400 150; member B G 400 150; member G C 400 150; member C H 400 150
-  member H D 400 150; member D I 400 150; member I E 400 150
-  """
+// The Warren truss, with its load beyond the pin.
+const overhang = samples.warren
+  .replace("Warren truss", "An overhang")
+  .replace("A pin", "A roller")
+  .replace("E roller", "D pin")
+  .replace("load C", "load E")
 
 test "a bridge that would tip off its tables gets its list or picture, and a warning"
     with scenarios {
@@ -630,8 +605,10 @@ test "a support has to pull by over a millionth of the load" with scenarios {
 test "a second member of sticks between two joints is refused, and saves no picture"
     with scenarios {
   with_tool(() => {
-    (description, mistake) =
-      each(("{warren}; member H G", "line 30: H-G"), ("{small_roof}; member A C", "line 12: A-C"))
+    (description, mistake) = each(
+      ("{warren_of_sticks}member H G", "line 36: H-G"),
+      ("{roof_of_sticks}; member A C", "line 12: A-C"),
+    )
 
     options = each("", "--budget 100", "--budget 100 --max-layers 3")
     expect run_on("{options} -o out.svg", description) == CommandResult {

@@ -88,7 +88,9 @@ test "only what can be seen answers the pointer, at every moment" (seed: u64) {
 }
 
 test "that holds for layers, for many breaks, and for names that lie over members" {
-  check_pointer(each(samples.roof_of_sticks(), samples.fraying_rope(12), samples.braced_bridge(12)))
+  check_pointer(
+    each(frame_of(samples.roof_of_sticks), samples.fraying_rope(12), samples.braced_bridge(12))
+  )
 }
 
 test "even in a crowded frame, each layer adds a pixel" {
@@ -101,7 +103,7 @@ test "even in a crowded frame, each layer adds a pixel" {
 }
 
 test "the picture has no cutting list" {
-  drawn = svg_of(samples.roof_of_sticks())
+  drawn = svg_of(frame_of(samples.roof_of_sticks))
   expect not drawn.contains("Layers") and not drawn.contains("per stick")
 }
 
@@ -194,15 +196,16 @@ fn ends_of(mark: Mark) -> (F64, F64) {
   if mark.has("text-anchor", "end") { (x - length, x) } else { (x, x + length) }
 }
 
-fn hook(title: Str, unit: Str, joint: Str, strength: F64) -> Frame {
+// A hook with a weaker member beside its own, so that there are two breaks to put into words.
+fn worded(title: Str, unit: Str, joint: Str, strength: F64) -> Frame {
   frame_of("""
-    title {title}; unit {unit}; joint {joint} 0 1; joint B 0 0; support {joint} pin; load B
-    member {joint} B {strength} 1; member {joint} B {strength / 3.0} 1
+    title {title}; unit {unit}; {samples.hook("{strength} 1", top: joint)}
+    member {joint} B {strength / 3.0} 1
     """)
 }
 
 test "a long title stays clear of the load" {
-  marks = Viewer(svg_of(hook("H".repeat(30), "kilograms", "A", 584.2))).marks(none)
+  marks = Viewer(svg_of(worded("H".repeat(30), "kilograms", "A", 584.2))).marks(none)
   [title, _, load, ..] =
     marks.filter(mark => mark.tag == "text")[2..] else panic("there's a header")
   expect ends_of(title).1 < ends_of(load).0
@@ -219,7 +222,7 @@ fn line_of(mark: Mark) -> F64 { mark.points.first()?.y else mark.origin.y }
 test "no words in the header or the list run into others, or out of the picture" {
   (title, unit, joint) =
     ("H".repeat(each(1, 30, 200)), "H".repeat(each(1, 12)), "H".repeat(each(1, 25, 90)))
-  viewer = Viewer(svg_of(hook(title, unit, joint, each(1.234e-8, 584.2, 1e9))))
+  viewer = Viewer(svg_of(worded(title, unit, joint, each(1.234e-8, 584.2, 1e9))))
   for shot in [0, viewer.shots / 4, viewer.shots - 151, viewer.shots - 1] {
     texts = viewer.marks(shot).filter(mark => mark.tag == "text")
     words = texts.filter(mark => line_of(mark) < 100.0 or line_of(mark) > 740.0)

@@ -1,11 +1,25 @@
-// Frames that several modules' tests use.
+// The frames that tests share. A description may have "; " between its lines.
 import random
 import ./frame { Frame }
 import ./reading
 
-// Reads a description that has "; " between its lines.
+pub const warren: Str = embed "../examples/warren.txt"
+pub const warren_of_sticks: Str = embed "../examples/sticks.txt"
+
 pub fn frame_of(description: Str) -> Frame {
   reading.read_frame(description.replace("; ", "\n")) catch e { panic("{e.describe()}") }
+}
+
+// A weight that hangs from a pin by one member. `made_of` is its strengths, or its layers.
+pub fn hook(made_of: Str, length: Str = "1", top: Str = "A", end: Str = "B") -> Text {
+  """
+    joint {top} 0 {length}; joint {end} 0 0; support {top} pin; load {end}
+    member {top} {end} {made_of}
+    """
+}
+
+pub fn hook_of_sticks(stick: Str = "1 50 10 10", length: Str = "1", layers: Int = 1) -> Text {
+  "stick {stick}; {hook("{layers}", length)}"
 }
 
 // Under a load of 6, the tie pulls with 4 and each rafter pushes with 5.
@@ -17,12 +31,11 @@ pub fn roof() -> Frame {
 }
 
 // The same roof in sticks. C-B buckles at a push of 16, and A-C is crushed at 120.
-pub fn roof_of_sticks() -> Frame {
-  frame_of("""
-    stick 4 100 60 25; joint A 0 0; joint B 8 0; joint C 4 3
-    support A pin; support B roller; load C; member A B; member A C 2; member C B
-    """)
-}
+pub const roof_of_sticks = """
+  title A small roof
+  stick 4 100 60 25; joint A 0 0; joint B 8 0; joint C 4 3; support A pin; support B roller
+  member A B; member A C 2; member C B; load C
+  """
 
 // A weight that hangs from three sticks, with these strengths in pulling. The middle one is 4 long
 // and the others are 5, so under a load of 253 the middle one takes 125, and the others 80 each.
@@ -71,18 +84,7 @@ pub fn bowed_bridge() -> Frame {
     """)
 }
 
-// examples/warren.txt, with a pin in place of its roller.
-pub fn warren_on_two_pins() -> Frame {
-  frame_of("""
-    title Warren truss; joint A 0 0; joint B 11 0; joint C 22 0; joint D 33 0; joint E 44 0
-    joint F 5.5 9; joint G 16.5 9; joint H 27.5 9; joint I 38.5 9
-    support A pin; support E pin; load C
-    member A B 400 150; member B C 400 150; member C D 400 150; member D E 400 150
-    member F G 400 150; member G H 400 150; member H I 400 150
-    member A F 400 150; member F B 400 150; member B G 400 150; member G C 400 150
-    member C H 400 150; member H D 400 150; member D I 400 150; member I E 400 150
-    """)
-}
+pub fn warren_on_two_pins() -> Frame { frame_of(warren.replace("E roller", "E pin")) }
 
 // Its joints aren't in the order of its supports, nor from left to right.
 pub fn king_post() -> Frame {

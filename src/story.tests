@@ -445,7 +445,11 @@ fn check_words(showing: Showing, row: Str, added: Str) {
 }
 
 test "the picture of a roof of sticks says that it buckled, as the list does" {
-  check_words(checked_showing(samples.roof_of_sticks()), "1  19.2 N  C-B  buckled  16 N  16 N", "")
+  check_words(
+    checked_showing(samples.frame_of(samples.roof_of_sticks)),
+    "1  19.2 N  C-B  buckled  16 N  16 N",
+    "",
+  )
 }
 
 test "a caption says that a member buckled, if the frame outlasts it" {
@@ -493,15 +497,9 @@ test "an arch catches itself if it has one pin, or would only settle on the bank
 }
 
 test "a bridge that lies on the floor doesn't catch itself, even if its load is by the pin" {
-  showing = checked_showing(samples.frame_of("""
-    joint A 0 0; joint B 11 0; joint C 22 0; joint D 33 0; joint E 44 0; joint F 5.5 9
-    joint G 16.5 9; joint H 27.5 9; joint I 38.5 9; support A pin; support E roller
-    member A B 400 150; member B C 400 150; member C D 400 150; member D E 400 150
-    member F G 400 150; member G H 400 5; member H I 400 150; member A F 400 150
-    member F B 400 150; member B G 400 150; member G C 400 150; member C H 400 150
-    member H D 400 150; member D I 400 150; member I E 400 150
-    joint P 2 0; member A P 400 150; member P F 400 150; load P
-    """))
+  weakened = samples.warren.replace("G H  400  150", "G H 400 5")
+  by_the_pin = "joint P 2 0; member A P 400 150; member P F 400 150; load P"
+  showing = checked_showing(samples.frame_of("{weakened.replace("load C", "")}; {by_the_pin}"))
   check_words(showing, "1  45 N  G-H  crushed  5 N  5 N", " The load barely moves.")
   expect showing.reach(7).is_near(234.0, 1.0)
 }

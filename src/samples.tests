@@ -47,6 +47,13 @@ pub fn fan(left: F64, middle: F64, right: F64) -> Frame {
     """)
 }
 
+// Its middle member has typed strengths, and is the first to break.
+pub const hanger_with_string = """
+  title Hanger with a string
+  unit lb; stick 5 50 30 10; joint A -3 4; joint B 0 4; joint C 3 4; joint D 0 0; support A pin
+  support B pin; support C pin; member A D; member B D 5 1; member C D; load D
+  """
+
 // A weight on this many strands. The weaker half break one at a time, each at a higher load, and
 // then the rest go at once.
 pub fn fraying_rope(strands: Int) -> Frame {

@@ -5,25 +5,34 @@ import ./viewer { Mark, Viewer }
 
 fn svg_of(frame: Frame) -> Text { svg(frame, collapse.load_until_it_drops(frame)) }
 
-// The line of the picture that draws the member with this name.
-fn member_in(drawn: Str, name: Str) -> Text {
-  drawn.lines().first_where(row => row.contains("<title>{name}: ")) else panic("it isn't drawn")
+// The members in the still picture.
+fn members_of(frame: Frame) -> List<Mark> {
+  Viewer(svg_of(frame)).marks(none).filter(mark => sight.is_member(mark))
+}
+
+fn is_member_named(mark: Mark, name: Str) -> Bool {
+  sight.is_member(mark) and mark.text.starts_with("{name}: ")
+}
+
+fn words_in(marks: [Mark]) -> List<Text> {
+  marks.filter(mark => mark.tag == "text").map(mark => mark.text)
+}
+
+// What can be seen in each shot.
+fn shots_of(viewer: Viewer) -> List<List<Mark>> {
+  List.filled_by(viewer.shots, shot => viewer.marks(shot))
 }
 
 test "members are colored by their strain as the first one breaks" {
-  drawn = svg_of(samples.roof())
-  expect member_in(drawn, "A-B").contains("stroke=\"{palette.strain_color(0.16)}\"")
-  expect member_in(drawn, "C-B").contains("stroke=\"#1884ff\"")
+  (name, color) = each(("A-B", "{palette.strain_color(0.16)}"), ("C-B", "#1884ff"))
+  drawn = members_of(samples.roof())
+  expect drawn.first_where(mark => is_member_named(mark, name))?.has("stroke", color) == true
 }
 
 // This looks before any break, since a break's number is larger than the shortest of these members.
 test "the members of a crowded frame are thinner, but can still be seen" {
   marks = Viewer(svg_of(samples.braced_bridge(each(12, 30, 100)))).marks(0)
   expect marks.any(mark => sight.is_member(mark)) and sight.unseen_members(marks, false) == []
-}
-
-fn members_of(frame: Frame) -> List<Mark> {
-  Viewer(svg_of(frame)).marks(none).filter(mark => sight.is_member(mark))
 }
 
 test "a tooltip gives the layers, and a narrow member is drawn over a wide one" {
@@ -42,7 +51,7 @@ test "a tooltip gives the layers, and a narrow member is drawn over a wide one" 
 fn tooltips_along(viewer: Viewer, shot: Int, name: Str) -> List<Text> {
   targets = viewer.targets(shot)
   viewer.marks(shot)
-    .filter(mark => sight.is_member(mark) and mark.text.starts_with("{name}: "))
+    .filter(mark => is_member_named(mark, name))
     .flat_map(member => sight.places_along(member))
     .map(at => sight.under_pointer(targets, at).text)
 }
@@ -108,13 +117,13 @@ test "the picture has no cutting list" {
 }
 
 test "the failures are listed in order" {
-  drawn = svg_of(samples.fan(500.0, 125.0, 400.0))
-  var rest = drawn[..]
-  for cell in ["Strength", "1", "253 N", "M-W", "pulled apart", "2", "640 N", "R-W"] {
-    rest = rest.cut_text(">{cell}</text>").1 else panic("a cell is missing, or out of order")
-  }
-
-  expect rest.contains("The frame falls at 640 N, after 2 failures.")
+  words = words_in(Viewer(svg_of(samples.fan(500.0, 125.0, 400.0))).marks(none))
+  expect words.last_items(19).chunks(6).map(row => row.join(", ")) == [
+    "#, Load, Member, Failure, Force, Strength",
+    "1, 253 N, M-W, pulled apart, 125 N, 125 N",
+    "2, 640 N, R-W, pulled apart, 400 N, 400 N",
+    "The frame falls at 640 N, after 2 failures.",
+  ]
 }
 
 test "names can't add markup" {
@@ -140,43 +149,54 @@ test "every number in the picture is finite" (seed: u64) {
   expect not drawn.contains("nan") and not drawn.contains("inf")
 }
 
-// When this part of the picture is first shown, hidden or lit, as a share of the film.
-fn first_change(part: Str) -> F64 {
-  steps = part.cut_text(`calcMode="discrete"`).1 else panic("it's always shown")
-  times = steps.cut_text(`keyTimes="0;`).1 else panic("it never changes")
-  times.cut('"').0.cut(';').0.to_float() else panic("that isn't a time")
+// The members that are drawn solidly, by name.
+fn whole_members(marks: [Mark]) -> List<Text> {
+  marks
+    .filter(mark => sight.is_member(mark) and mark.opacity == 1.0)
+    .map(mark => "{mark.text.cut(':').0}")
+}
+
+// The cells of the list that have one of these names.
+fn cells_naming(marks: [Mark], names: [Text]) -> List<Mark> {
+  marks.filter(mark => mark.tag == "text" and names.has(mark.text))
 }
 
 test "each member vanishes as its row lights up, in the list's order" (seed: u64) {
+  set_time_limit(120s)
   whole = samples.random_frame(seed)
   breaks = collapse.load_until_it_drops(whole)
-  drawn = svg(whole, breaks)
-  rows = drawn.lines().filter(row => row.starts_with("<g><animate"))
-  expect rows.size == breaks.size
-  for index, member in whole.members {
-    name = whole.name_of(member)
-    if breaks.find_where(step => step.member == index) is some(at) {
-      expect rows[at].contains(">{name}<")
-      expect first_change(member_in(drawn, name)) == first_change(rows[at])
-    } else {
-      expect not ["opacity", "visibility"].any(way => member_in(drawn, name).contains(way))
-    }
+  names = whole.members.map(member => whole.name_of(member))
+  broken = breaks.map(step => names[step.member])
+  var counts = List<Int>()
+  for marks in shots_of(Viewer(svg(whole, breaks))) {
+    cells = cells_naming(marks, names)
+    lit = cells.filter(cell => cell.opacity == 1.0).map(cell => cell.text)
+    expect cells.map(cell => cell.text) == broken and lit == broken[..lit.size]
+    expect whole_members(marks) == names.filter(name => not lit.has(name))
+    expect marks.count(mark => sight.is_member(mark)) == names.size - lit.size
+    counts.push(lit.size)
   }
 
-  for at in 1..rows.size { expect first_change(rows[at - 1]) < first_change(rows[at]) }
+  // The rows light up one at a time, from none to all.
+  counts.dedup()
+  expect counts == List.filled_by(breaks.size + 1, count => count)
 }
 
 test "the caption names each break that the frame survives" {
-  drawn = svg_of(samples.fan(500.0, 125.0, 400.0))
-  expect drawn.contains(">M-W was pulled apart at 253 N.<animate")
-  expect drawn.contains(">The frame falls at 640 N, after 2 failures.<animate")
+  captions = shots_of(Viewer(svg_of(samples.fan(500.0, 125.0, 400.0))))
+    .flat_map(marks => words_in(marks.filter(mark => mark.has("fill", "#aab6c8"))))
+  expect captions.has("M-W was pulled apart at 253 N.")
+  expect captions.has("The frame falls at 640 N, after 2 failures.")
 }
 
 test "a broken member's halves appear as it vanishes" {
-  drawn = svg_of(samples.roof())
-  stubs = drawn.lines().filter(row => row.contains("#8a7350"))
-  expect stubs.size == 1 and stubs[0].count("<path") == 2
-  expect first_change(stubs[0]) == first_change(member_in(drawn, "C-B"))
+  var seen = shots_of(Viewer(svg_of(samples.roof()))).map(marks => {
+    halves = marks.count(mark => mark.tag == "path" and mark.has("stroke", "#8a7350"))
+    (whole_members(marks).has("C-B"), halves)
+  })
+
+  seen.dedup()
+  expect seen == [(true, 0), (false, 2)]
 }
 
 // Without a size, a browser shrinks the whole page to fit its window, and zooming doesn't help.

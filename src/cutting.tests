@@ -70,11 +70,6 @@ test "a unit or a joint's name can't send codes to the terminal" {
   expect not text_for(roof).has(27)
 }
 
-fn is_shown(cell: Str, value: F64) -> Bool {
-  shown = cell.strip_suffix(" N")?.to_float() else return false
-  shown.is_near(value, 0.000501 * value.abs())
-}
-
 test "each row gives the plain model's sticks, force, strength and strain" (seed: u64) {
   design = samples.random_design(seed, 9)
   (whole, typed) = (frame_of(design.description()), workshop.typed(design))
@@ -88,8 +83,8 @@ test "each row gives the plain model's sticks, force, strength and strain" (seed
     pull = if forces[m].abs() < 1e-6 { 0.0 } else { forces[m] * first.load }
     expect name == "{member.from}-{member.to}" and layers.to_int() == design.layers[m]
     expect (count.to_int() else 0) == workshop.sticks_in(design, m)
-    expect is_shown(force, pull)
-    expect is_shown(strength, if pull < 0.0 { member.push } else { member.pull })
+    expect report.shows(force, pull)
+    expect report.shows(strength, if pull < 0.0 { member.push } else { member.pull })
     percent = strain.strip_suffix("%")?.to_int() else panic("{strain} isn't a whole percentage")
     expect F64(percent).is_near(100.0 * usage[m], 0.500001)
   }

@@ -44,9 +44,9 @@ test "a member that breaks at its strength shows a force that's the same" {
 }
 
 // Whether a cell gives this many newtons, to four digits.
-fn shows(cell: Str, value: F64) -> Bool {
+pub fn shows(cell: Str, value: F64) -> Bool {
   shown = cell.strip_suffix(" N")?.to_float() else return false
-  (shown - value).abs() <= 0.000501 * value
+  (shown - value).abs() <= 0.000501 * value.abs()
 }
 
 test "each row gives its break's load, and the model's force" (seed: u64) {

@@ -1,4 +1,5 @@
-// Judges whether a student could see a member, from the marks of one shot.
+// Judges, from the marks of one shot, whether a student could see a member, and what the pointer
+// finds at a place on it.
 import vectors { Vec3, vec2 }
 import ./collapse
 import ./frame { Point }

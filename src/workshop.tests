@@ -1,5 +1,5 @@
-// A slow, plain version of sticks and the budget, from the ticket's words. Like the model that it
-// uses, it calls nothing of the program's.
+// A slow, plain version of members of sticks, the budget's search and the warnings about supports,
+// from README.md's words. Like the model that it uses, it calls nothing of the program's.
 import ./frame { Frame, Member }
 import ./model
 import ./samples { Design }

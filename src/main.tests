@@ -1,5 +1,5 @@
-// These tests run the real main on a simulated machine, and cover its files and exit codes. Those
-// in command/ use the same helpers, for sticks, budgets, limits on layers and warnings.
+// These tests run the real main on a simulated machine, and cover its input, files and exit codes.
+// Those in command/ use the same helpers, for sticks, budgets, limits on layers and warnings.
 import server/scenarios { CommandResult, read_file, run_command, write_file }
 import ./samples
 
@@ -14,6 +14,19 @@ const hook_report = """
 
   The frame falls at 50 N, after 1 failure.
 
+  """
+
+const bracket = """
+  title Wall bracket #2
+  unit lb  # pounds
+  joint A 0 3; joint B 0 0; joint C 4 3; support A pin; support B slider
+  member A C 80 40; member B C 80 45; member A B 80 40; load C
+  """.replace("; ", "\n")
+
+const splice = """
+  title A splice
+  joint A 0 0; joint M 1 0.3333; joint B 3 1; joint C 0 -2; support A pin; support C pin
+  member A M 100 100; member M B 100 100; member C B 100 100; load B
   """
 
 pub fn with_tool(scene: fn()) {
@@ -56,6 +69,26 @@ test "refuses a frame that it can't work out, and saves no picture" with scenari
   })
 }
 
+test "a joint that's rounded off a sloping line can make a frame hold nothing" with scenarios {
+  with_tool(() => {
+    expect run_on("", splice) == CommandResult {
+      stdout: "A splice\n\nThe frame can move freely from the start, so it holds no load.\n",
+    }
+
+    list = """
+      A splice
+
+      #     Load  Member  Failure  Force  Strength
+      1  47.14 N  C-B     crushed  100 N     100 N
+
+      The frame falls at 47.14 N, after 1 failure.
+
+      """
+    expect run_on("", splice.replace("0.3333", "0.333333"))
+      == CommandResult { stdout: list, stderr: "drops: the pin at A has to hold the frame down\n" }
+  })
+}
+
 test "saves the picture beside the list, or prints it alone" with scenarios {
   with_tool(() => {
     expect run_command("hook -o hook.svg") == CommandResult { stdout: hook_report }
@@ -84,5 +117,29 @@ test "the picture replaces any other file, even one of the description's size" w
     write_file("hook.svg", hook_file.replace("Hook", "Look"))
     expect run_command("hook -o hook.svg") == CommandResult { stdout: hook_report }
     expect read_file("hook.svg") == run_command("hook -o -").stdout
+  })
+}
+
+test "a bracket's picture is saved, but not over its file or in a missing folder" with scenarios {
+  with_tool(() => {
+    list = """
+      Wall bracket #2
+
+      #   Load  Member  Failure  Force  Strength
+      1  27 lb  B-C     crushed  45 lb     45 lb
+
+      The frame falls at 27 lb, after 1 failure.
+
+      """
+    write_file("bracket.txt", bracket)
+    expect run_command("bracket.txt -o out.svg") == CommandResult { stdout: list }
+    expect read_file("out.svg") == run_command("bracket.txt -o -").stdout
+
+    over = run_command("bracket.txt -o bracket.txt")
+    expect over.exit_code == 2 and over.stdout == "" and over.stderr.contains("overwrite")
+    expect read_file("bracket.txt") == bracket
+
+    lost = run_command("bracket.txt -o missing/out.svg")
+    expect lost.exit_code == 3 and lost.stdout == ""
   })
 }

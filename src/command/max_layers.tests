@@ -10,6 +10,12 @@ const three_hangers = """
   support B pin; support C pin; member A D; member B D; member C D; load D
   """
 
+const side_by_side = """
+  title Side by side
+  stick 4 100 60 25; joint A 0 8; joint B 0 4; joint C 0 0; support A pin
+  member A B; member B C; member A C; load C
+  """
+
 test "a limit on layers holds in the lists and the picture" with scenarios {
   with_tool(() => {
     lists = """
@@ -117,6 +123,29 @@ test "a limit of one layer adds none" with scenarios {
   })
 }
 
+test "the limit goes by joints, so members that lie side by side are counted apart" with scenarios {
+  with_tool(() => {
+    lists = """
+      Side by side
+
+      #   Load  Member  Failure       Force  Strength
+      1  400 N  A-B     pulled apart  200 N     200 N
+      2  400 N  A-C     pulled apart  400 N     200 N
+
+      The frame falls at 400 N, after 2 failures.
+
+      Member  Layers  Sticks  Force  Strength  Strain
+      A-B          2       2  200 N     200 N    100%
+      B-C          2       2  200 N     200 N    100%
+      A-C          2       4  200 N     200 N    100%
+
+      It uses 8 sticks, and holds 50 N per stick.
+
+      """
+    expect run_on("--budget 100 --max-layers 2", side_by_side) == CommandResult { stdout: lists }
+  })
+}
+
 // Rule 11, read from the cutting list, for frames that may start over the limit.
 test "no design that's shown is over the limit" (seed: u64, limit: Layers) with scenarios {
   with_tool(() => {
@@ -140,6 +169,16 @@ test "a frame that's already over the limit is refused, and saves no picture" wi
     }
 
     expect read_file("out.svg") is none
+  })
+}
+
+test "of several members that are over the limit, the first is named" with scenarios {
+  with_tool(() => {
+    thick = roof_of_sticks.replace("A C 2; member C B", "A C 3; member C B 4")
+    expect run_on("--budget 100 --max-layers 2", thick) == CommandResult {
+      exit_code: 1,
+      stderr: "drops: A-C already has 3 layers, which is over the limit of 2\n",
+    }
   })
 }
 

@@ -18,6 +18,13 @@ const tied_overhang = """
   member C B 100 100; member C D 100 100; member B D 100 100; member D E 20 20 10
   """
 
+const crane = """
+  title A crane
+  joint A 0 0; joint B 3 0; joint C 6 0; joint D 6 4; joint E 9 4; support C pin; support B pin
+  support A pin; member A D 100 100; member B D 100 100; member C D 100 100; member D E 100 100
+  member C E 100 100; load E
+  """
+
 test "a bridge that would tip off its tables gets its list or picture, and a warning"
     with scenarios {
   with_tool(() => {
@@ -51,6 +58,26 @@ test "a pin that only pulls down after the first break is named too" with scenar
       """
     expect run_on("", tied_overhang)
       == CommandResult { stdout: list, stderr: "drops: the pin at A has to hold the frame down\n" }
+  })
+}
+
+test "the warnings come in the order of the joints, and not of the supports" with scenarios {
+  with_tool(() => {
+    list = """
+      A crane
+
+      #  Load  Member  Failure  Force  Strength
+      1  80 N  C-E     crushed  100 N     100 N
+
+      The frame falls at 80 N, after 1 failure.
+
+      """
+    stderr = """
+      drops: the pin at A has to hold the frame down
+      drops: the pin at B has to hold the frame down
+
+      """
+    expect run_on("", crane) == CommandResult { stdout: list, stderr }
   })
 }
 

@@ -1,14 +1,11 @@
 // Decides how the picture ends. Sticks that can't stretch may hold up a frame that the list says
 // falls, as a straight chord between two pins does. Then a pin tears out, if that brings it down.
 import ./fall { Fall }
-import ./film { shots_per_second }
 import ./frame { Frame, Point }
+import ./measures { least_fall, shots_per_second }
 import ./stage { Stage }
 
 const falling_shots = 150
-
-// In pixels. A frame stays up if no loaded joint gets this far from its place.
-pub const least_fall = 40.0
 
 pub type Outcome = falls | tears_out(pin: Size) | load_barely_moves | catches_itself
 

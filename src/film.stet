@@ -4,9 +4,8 @@ import ./collapse { Break }
 import ./ending { Ending, Outcome }
 import ./fall { Fall }
 import ./frame { Frame, Point }
+import ./measures { shots_per_second }
 import ./stage { Stage }
-
-pub const shots_per_second = 25.0
 
 // In seconds. The load takes `rising_time` to go from nothing to the last break, and waits before
 // and after each rise. The waits get shorter if there are many breaks.

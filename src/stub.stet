@@ -1,8 +1,8 @@
 // Half of a broken member, which dangles from its joint and holds nothing.
 import vectors { vec2 }
 import ./fall { gravity }
-import ./film { shots_per_second }
 import ./frame { Point }
+import ./measures { shots_per_second }
 
 // The share of the member that's left at each end.
 const share = 0.42

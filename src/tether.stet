@@ -4,8 +4,8 @@
 // needs only a few pixels more to sag by 40. So each joint on such a line is also kept within reach
 // of the two pins, which rules out nothing that members of their true lengths would allow.
 import graph { Network, ShortestPaths }
-import ./ending { least_fall }
 import ./frame { Point }
+import ./measures { least_fall }
 
 // The joint can't get further than `reach` from `pin`.
 pub data Tether { joint: Size, pin: Point, reach: F64 }

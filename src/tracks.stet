@@ -1,8 +1,8 @@
 // SVG's animation elements. Each takes a value for every shot, and loops with the film.
 import markup
 import vectors { Vec4, vec2, vec4 }
-import ./film { shots_per_second }
 import ./frame { Point }
+import ./measures { shots_per_second }
 import ./palette
 import ./scenery
 

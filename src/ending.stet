@@ -39,17 +39,12 @@ pub fn Ending.new(frame: Frame, stage: Stage, broken: Set<Size>) -> Ending {
   claim identical(result.poses, record_fall(frame, stage, broken, result.outcome.torn()))
 
   pinned = record_fall(frame, stage, broken, none)
-  if comes_down(frame, stage, pinned) { return Ending { outcome: :falls, poses: pinned } }
-
-  if pin_to_tear(frame, broken) is some(pin) {
+  outcome = outcome_of(frame, stage, pinned)
+  if outcome is not :falls and pin_to_tear(frame, broken) is some(pin) {
     torn = record_fall(frame, stage, broken, pin)
-    if comes_down(frame, stage, torn) { return Ending { outcome: :tears_out(pin), poses: torn } }
-  }
-
-  outcome: Outcome = if any_joint_falls(stage, pinned) {
-    :load_barely_moves
-  } else {
-    :catches_itself
+    if outcome_of(frame, stage, torn) is :falls {
+      return Ending { outcome: :tears_out(pin), poses: torn }
+    }
   }
 
   Ending { outcome, poses: pinned }
@@ -68,29 +63,23 @@ fn record_fall(frame: Frame, stage: Stage, broken: Set<Size>, torn: Size?) -> Li
   poses
 }
 
-fn comes_down(frame: Frame, stage: Stage, poses: [Pose]) -> Bool {
-  claim result != stays_up(frame, stage, poses)
+// Judges one fall by which of its joints get far from their places.
+fn outcome_of(frame: Frame, stage: Stage, poses: [Pose]) -> Outcome {
+  claim (result is :falls) != stays_up(frame, stage, poses)
+  claim (result is :catches_itself) == stays_in_place(stage, poses)
+  claim result is not :tears_out(_)
 
-  for pose in poses {
-    for index, joint in frame.joints {
-      move = pose.joints[index] - stage.joints[index]
-      if joint.share > 0.0 and move.length() >= least_fall { return true }
-    }
-  }
-
-  false
-}
-
-fn any_joint_falls(stage: Stage, poses: [Pose]) -> Bool {
-  claim result != stays_in_place(stage, poses)
-
+  var has_any_fallen = false
   for pose in poses {
     for index, place in stage.joints {
-      if (pose.joints[index] - place).length() >= least_fall { return true }
+      if (pose.joints[index] - place).length() >= least_fall {
+        if frame.joints[index].share > 0.0 { return :falls }
+        has_any_fallen = true
+      }
     }
   }
 
-  false
+  if has_any_fallen { :load_barely_moves } else { :catches_itself }
 }
 
 // The last of the pins that still have a member, if there are two or more.

@@ -31,8 +31,9 @@ const load_weight = 1.5
 data Body { at: Point, before: Point, lightness: Point, depth: F64 }
 data Link { from: Size, to: Size, length: F64, can_slacken: Bool }
 
-// A roller or a slider is held only until it runs off its block.
-data Rail { joint: Size, block: Block }
+// A roller or a slider is held only until it runs off its block. A roller's rail is level, and a
+// slider's is upright.
+data Rail { joint: Size, block: Block, is_level: Bool }
 
 // `bodies` has the joints, and then the buckets.
 pub type Fall {
@@ -49,42 +50,92 @@ pub type Fall {
 // taken from its exaggerated sag could jam a frame that's free to fold. `torn` is a joint whose pin
 // no longer holds it.
 pub fn Fall.new(frame: Frame, stage: Stage, broken: Set<Size>, torn: Size?) -> Fall {
-  joints = stage.joints
-  var rng = random.new(1), bodies = List<Body>(), links = List<Link>()
-  for index, joint in frame.joints {
-    support = if index == torn { Support.free } else { joint.support }
+  supports = List.filled_by(frame.joints.size, j => if j == torn {
+    Support.free
+  } else {
+    frame.joints[j].support
+  })
+
+  joints = joint_bodies(stage, supports)
+  bodies = joints + bucket_bodies(frame, stage, joints)
+  members = member_links(frame, stage, broken)
+  Fall {
+    bodies,
+    joint_count: joints.size,
+    links: members + rope_links(stage),
+    tethers: tethers_along(members, stage, supports),
+    rails: rails_under(stage, supports),
+    banks: banks_clear_of(bodies, stage),
+    floor: stage.floor,
+  }
+}
+
+fn joint_bodies(stage: Stage, supports: [Support]) -> List<Body> {
+  var rng = random.new(1), bodies = List<Body>()
+  for index, support in supports {
     lightness =
       vec2(if support.holds_x { 0.0 } else { 1.0 }, if support.holds_y { 0.0 } else { 1.0 })
     speed = vec2(0.5 + rng.float(), rng.float()) * lightness * nudge
-    at = joints[index]
+    at = stage.joints[index]
 
     // A roller takes its wheel down with it.
     depth = if support is :roller { support_height } else { stage.stick_width }
     bodies.push(Body { at, before: at - speed / steps_per_second, lightness, depth })
   }
 
-  for index, member in frame.members {
-    if broken.has(index) { continue }
-    length = (joints[member.to] - joints[member.from]).length()
-    links.push(Link { from: member.from, to: member.to, length, can_slacken: false })
-  }
+  bodies
+}
 
-  pins = List.filled_by(joints.size, j => j).filter(j => bodies[j].lightness == vec2(0.0, 0.0))
-  tethers = tether.for_taut_lines(joints, links.map(link => (Int(link.from), Int(link.to))), pins)
-
-  for index, at in stage.hanging_buckets(joints) {
+// Each bucket starts with the speed of the joint that it hangs from.
+fn bucket_bodies(frame: Frame, stage: Stage, joints: [Body]) -> List<Body> {
+  var bodies = List<Body>()
+  for index, at in stage.hanging_buckets(stage.joints) {
     bucket = stage.buckets[index]
     mass = load_weight * F64(joints.size) * frame.joints[bucket.joint].share
-    links.push(Link { from: bucket.joint, to: bodies.size, length: rope_length, can_slacken: true })
-    before = at - (bodies[bucket.joint].at - bodies[bucket.joint].before)
+    before = at - (joints[bucket.joint].at - joints[bucket.joint].before)
     bodies.push(Body { at, before, lightness: vec2(1.0, 1.0) / mass, depth: bucket.height })
   }
 
-  rails = stage.mounts
-    .filter(mount => frame.joints[mount.joint].support is not :pin)
-    .map(mount => Rail { joint: mount.joint, block: mount.block.continued() })
+  bodies
+}
 
-  // Any other block is behind the frame, which falls past it.
+fn member_links(frame: Frame, stage: Stage, broken: Set<Size>) -> List<Link> {
+  var links = List<Link>()
+  for index, member in frame.members {
+    if broken.has(index) { continue }
+    length = (stage.joints[member.to] - stage.joints[member.from]).length()
+    links.push(Link { from: member.from, to: member.to, length, can_slacken: false })
+  }
+
+  links
+}
+
+fn rope_links(stage: Stage) -> List<Link> {
+  List.filled_by(stage.buckets.size, index => Link {
+    from: stage.buckets[index].joint,
+    to: stage.joints.size + index,
+    length: rope_length,
+    can_slacken: true,
+  })
+}
+
+// `members` mustn't include the ropes, since tethers follow paths from joint to joint, and a rope
+// ends at a bucket.
+fn tethers_along(members: [Link], stage: Stage, supports: [Support]) -> List<Tether> {
+  pins = List.filled_by(supports.size, j => j).filter(j => supports[j] is :pin)
+  tether.for_taut_lines(stage.joints, members.map(link => (Int(link.from), Int(link.to))), pins)
+}
+
+fn rails_under(stage: Stage, supports: [Support]) -> List<Rail> {
+  stage.mounts.filter(mount => supports[mount.joint] is :roller | :slider).map(mount => Rail {
+    joint: mount.joint,
+    block: mount.block.continued(),
+    is_level: supports[mount.joint] is :roller,
+  })
+}
+
+// The blocks that bodies can land on. Any other is behind the frame, which falls past it.
+fn banks_clear_of(bodies: [Body], stage: Stage) -> List<Block> {
   var banks = List<Block>()
   for mount in stage.mounts {
     if mount.block.is_bank() and not bodies.any(body => mount.block.has(body.at)) {
@@ -92,7 +143,7 @@ pub fn Fall.new(frame: Frame, stage: Stage, broken: Set<Size>, torn: Size?) -> F
     }
   }
 
-  Fall { bodies, joint_count: joints.size, links, tethers, rails, banks, floor: stage.floor }
+  banks
 }
 
 pub fn Fall.joints(self) -> List<Point> { @bodies[..@joint_count].map(body => body.at) }
@@ -108,7 +159,7 @@ pub fn Fall.advance(edit self, seconds: F64) {
     for link in @links { pull_together(edit @bodies, link) }
     for link in reverse @links { pull_together(edit @bodies, link) }
     for held in @tethers { @bodies[held.joint].keep_within(held) }
-    for rail in @rails { @bodies[rail.joint].leave_if_off(rail.block) }
+    for rail in @rails { @bodies[rail.joint].leave_if_off(rail) }
     for edit body in @bodies {
       for bank in @banks { body.keep_out_of(bank) }
       body.keep_above(@floor)
@@ -142,13 +193,9 @@ fn Body.keep_within(edit self, held: Tether) {
   if length > held.reach { @at -= span * @lightness * (1.0 - held.reach / length) }
 }
 
-fn Body.leave_if_off(edit self, block: Block) {
-  is_on = if @lightness.y == 0.0 {
-    block.low.x <= @at.x <= block.high.x
-  } else {
-    block.low.y <= @at.y <= block.high.y
-  }
-
+fn Body.leave_if_off(edit self, rail: Rail) {
+  Block { low, high } = rail.block
+  is_on = if rail.is_level { low.x <= @at.x <= high.x } else { low.y <= @at.y <= high.y }
   if not is_on { @lightness = vec2(1.0, 1.0) }
 }
 

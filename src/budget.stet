@@ -116,7 +116,7 @@ spec fn sticks_in(member: Member) -> Int {
   if member.stack is some(stack) { stack.layers * stack.layer.sticks } else { 0 }
 }
 
-pub spec fn is_within_layers(design: Frame, max_layers: Int) -> Bool {
+spec fn is_within_layers(design: Frame, max_layers: Int) -> Bool {
   every member in design.members {
     if member.stack is some(stack) { stack.layers <= max_layers }
   }

@@ -83,60 +83,16 @@ fn warn_of_uplift(frame: Frame, breaks: [Break]) {
 }
 
 fn run(options: Options) {
-  // The design is chosen from the frame that was read, and by the limits that were given.
-  claim before choose_design(given, limit, max_layers) {
-    last reading.read_frame(_) returned described
-      and identical(given, described)
-      and limit == options.budget
-      and max_layers == (options.max_layers else 9)
+  // What's promised. The spec functions at the end of this file say what each means.
+  claim before choose_design(mine, limit, max_layers) {
+    is_as_asked(options, mine, limit, max_layers)
   }
 
-  // Rule 11, from the option as it was given.
-  claim before collapse.load_until_it_drops(loaded) {
-    if options.max_layers is some(most) { budget.is_within_layers(loaded, most) }
-  }
-
-  // The harm: a contest's judge counts every layer between two joints, however they were listed.
-  claim before write(_, _) {
-    last choose_design(_, _, _) returned chosen
-      and if options.max_layers is some(most) {
-        every a: Int, b: Int { budget.layers_between(chosen.members, a, b) <= most }
-      }
-  }
-
-  // The lists and the picture are all of that design, with all of its breaks.
-  claim before report.text(listed, steps) {
-    last collapse.load_until_it_drops(loaded) returned found
-      and identical(listed, loaded)
-      and last choose_design(_, _, _) returned chosen
-      and identical(loaded, chosen)
-      and identical(steps, found)
-  }
-
-  claim before cutting.text(listed, steps) {
-    last collapse.load_until_it_drops(loaded) returned found
-      and identical(listed, loaded)
-      and last choose_design(_, _, _) returned chosen
-      and identical(loaded, chosen)
-      and identical(steps, found)
-  }
-
-  claim before picture.svg(drawn, steps) {
-    last collapse.load_until_it_drops(loaded) returned found
-      and identical(drawn, loaded)
-      and last choose_design(_, _, _) returned chosen
-      and identical(loaded, chosen)
-      and identical(steps, found)
-  }
-
-  // Rule 12. The warnings come first, so that nothing is shown without them, even if a write fails.
-  claim before write(_, _) {
-    last collapse.load_until_it_drops(loaded) returned found
-      and warn_of_uplift returned _
-      and last uplift.supports_that_pull(checked, steps) returned _
-      and identical(checked, loaded)
-      and identical(steps, found)
-  }
+  claim before report.text(frame, breaks) { is_chosen_result(frame, breaks) }
+  claim before cutting.text(frame, breaks) { is_chosen_result(frame, breaks) }
+  claim before picture.svg(frame, breaks) { is_chosen_result(frame, breaks) }
+  claim before write(_, _) { keeps_to_layers(options.max_layers) }
+  claim before write(_, _) { has_warned_of_uplift() }
 
   text = read_text(options.file)
   mine = reading.read_frame(text) catch e { fail Failure.bad_frame(e.describe()) }
@@ -173,4 +129,39 @@ fn main() -> u8 {
   }
 
   0
+}
+
+// The design is chosen from the frame that was read, and by the limits that were given.
+spec fn is_as_asked(options: Options, mine: Frame, limit: Budget?, max_layers: Layers) -> Bool {
+  last reading.read_frame(_) returned described
+    and identical(mine, described)
+    and limit == options.budget
+    and max_layers == (options.max_layers else 9)
+}
+
+// This is the design that was chosen, with all of its breaks.
+spec fn is_chosen_result(frame: Frame, breaks: [Break]) -> Bool {
+  last collapse.load_until_it_drops(loaded) returned found
+    and identical(frame, loaded)
+    and last choose_design(_, _, _) returned chosen
+    and identical(loaded, chosen)
+    and identical(breaks, found)
+}
+
+// Rule 11, from the option as it was given. A contest's judge counts every layer between two
+// joints, however they were listed.
+spec fn keeps_to_layers(max_layers: Layers?) -> Bool {
+  last choose_design(_, _, _) returned chosen
+    and if max_layers is some(most) {
+      every a: Int, b: Int { budget.layers_between(chosen.members, a, b) <= most }
+    }
+}
+
+// Rule 12. The warnings come first, so that nothing is shown without them, even if a write fails.
+spec fn has_warned_of_uplift() -> Bool {
+  last collapse.load_until_it_drops(loaded) returned found
+    and warn_of_uplift returned _
+    and last uplift.supports_that_pull(checked, steps) returned _
+    and identical(checked, loaded)
+    and identical(steps, found)
 }

@@ -8,7 +8,7 @@ import ./tie { exceeds }
 
 pub type Budget = Int where 1 <= it <= 10_000, "must be from 1 to 10000"
 
-pub type Refusal = no_sticks | over_budget(used: Int) | too_thick(member: Size)
+pub type Refusal = no_sticks | over_budget(used: Int) | too_thick(member: Size, layers: Layers)
 
 // A design, and the load that it falls at.
 data Trial { design: Frame, load: F64 }
@@ -43,8 +43,10 @@ pub fn best_design(mine: Frame, budget: Budget, max_layers: Layers) -> Frame {
   if not sticks.are_in(mine) { fail Refusal.no_sticks }
   used = sticks.used_by(mine)
   if used > budget { fail Refusal.over_budget(used) }
-  if mine.members.find_where(member => member.layers() > max_layers) is some(index) {
-    fail Refusal.too_thick(index)
+  for index, member in mine.members {
+    if member.stack is some(stack) and stack.layers > max_layers {
+      fail Refusal.too_thick(index, stack.layers)
+    }
   }
 
   var design = copy mine, breaks = collapse.load_until_it_drops(mine)

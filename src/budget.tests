@@ -2,8 +2,10 @@ import ./samples { frame_of, hook_of_sticks }
 import ./statics
 import ./workshop
 
+// The layers that are chosen for each member. One with typed strengths has none, so it gives 0.
 fn layers_for(description: Str, budget: Budget, max_layers: Layers = 9) -> List<Int> {
-  best_design(frame_of(description), budget, max_layers).members.map(member => member.layers())
+  design = best_design(frame_of(description), budget, max_layers)
+  design.members.map(member => member.stack?.layers else 0)
 }
 
 // Each layer takes two sticks.
@@ -40,9 +42,9 @@ test "a frame that's already over the limit is refused, for its first such membe
     {hook_of_sticks(length: "2", layers: 2)}
     joint C 0 2; support C pin; member C B 3; joint D 0 2; support D pin; member D B 4
     """
-  expect layers_for(thick, 100, 1) fails Refusal.too_thick(0)
-  expect layers_for(thick, 100, 2) fails Refusal.too_thick(1)
-  expect layers_for(thick, 100, 3) fails Refusal.too_thick(2)
+  expect layers_for(thick, 100, 1) fails Refusal.too_thick(0, 2)
+  expect layers_for(thick, 100, 2) fails Refusal.too_thick(1, 3)
+  expect layers_for(thick, 100, 3) fails Refusal.too_thick(2, 4)
   expect layers_for(thick, 100, 4) == [4, 4, 4]
   expect layers_for(thick, 17, 1) fails Refusal.over_budget(18)
 }
@@ -66,7 +68,7 @@ test "the search stops at a design that can't be balanced, unless that's the one
     stick 1 3e6 1 1; joint A 0 1; joint B 0 0; joint C 1 1; joint D 1 0; load B 1e9; load D 1e-7
     support A pin; support C pin; support B slider; support D slider; member C D 1e-9 1; member A B
     """
-  expect layers_for(hooks, 100) == [1, 3]
+  expect layers_for(hooks, 100) == [0, 3]
   expect layers_for("{hooks} 4", 100) fails statics.Unsolved {}
 }
 

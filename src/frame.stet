@@ -30,9 +30,6 @@ pub data Member {
   stack: Stack? = none,
 }
 
-// A member with typed strengths counts as one layer.
-pub fn Member.layers(self) -> Int { @stack?.layers else 1 }
-
 // No two members of sticks have the same two joints, in either order.
 pub spec fn has_no_repeats(members: [Member]) -> Bool {
   every later in 0..members.size {

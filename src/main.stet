@@ -65,10 +65,9 @@ fn choose_design(take described: Frame, limit: Budget?, max_layers: Layers) -> F
       budget.Refusal(:no_sticks) => "a budget needs a member that's made of sticks"
       budget.Refusal(:over_budget(used)) =>
         "the frame already uses {sticks.counted(used)}, which is over the budget of {most}"
-      budget.Refusal(:too_thick(index)) => {
-        member = described.members[index]
-        name = described.name_of(member)
-        "{name} already has {member.layers()} layers, which is over the limit of {max_layers}"
+      budget.Refusal(:too_thick(index, layers)) => {
+        name = described.name_of(described.members[index])
+        "{name} already has {layers} layers, which is over the limit of {max_layers}"
       }
       statics.Unsolved(_) => unsolved
     })
@@ -97,7 +96,7 @@ fn run(options: Options) {
   text = read_text(options.file)
   mine = reading.read_frame(text) catch e { fail Failure.bad_frame(e.describe()) }
   check_description_is_kept(options.svg?.path(), text)
-  frame = choose_design(mine, options.budget, options.max_layers else sticks.max_layers)
+  frame = choose_design(mine, options.budget, options.max_layers else sticks.most_layers_possible)
   breaks = collapse.load_until_it_drops(frame) catch _ { fail Failure.bad_frame(unsolved) }
   warn_of_uplift(frame, breaks)
 

@@ -142,13 +142,14 @@ fn Picture.changing_text(self, texts: [Text]) -> List<Html> {
 // The widest go first, so that they can't hide the others.
 fn Picture.members(self) -> List<Html> {
   indexes: List<Size> = List.filled_by(@frame.members.size, index => index)
-  indexes.sorted_by(index => -@frame.members[index].layers()).map(index => @member(index))
+  indexes.sorted_by(index => -@stage.width_of(@frame.members[index])).map(index => @member(index))
 }
 
 // Draws a member, or its halves, as wide as its layers make it.
 fn Picture.widened(self, member: Member, take drawn: Html) -> Html {
-  if member.layers() == 1 { return drawn }
-  "<g stroke-width='{pixels(@stage.width_of(member))}'>{drawn}</g>\n"
+  stroke_width = @stage.width_of(member)
+  if stroke_width == @stage.stick_width { return drawn }
+  "<g stroke-width='{pixels(stroke_width)}'>{drawn}</g>\n"
 }
 
 fn Picture.member(self, index: Size) -> Html {

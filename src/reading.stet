@@ -1,7 +1,7 @@
 // Reads a frame from its description, which README.md explains.
 import vectors { vec2 }
 import ./frame { Amount, Coordinate, Frame, Joint, Member, Stiffness, Support, has_no_repeats }
-import ./sticks { Layers, Stack, Stick }
+import ./sticks { Layers, Stack, Stick, most_layers_possible }
 
 // `line` is none for a mistake in the description as a whole.
 pub data Mistake { line: Int?, message: Text }
@@ -186,8 +186,8 @@ fn Reader.stiffness(self, word: Str) -> Stiffness {
 
 fn Reader.layers(self, word: Str) -> Layers {
   number = @number(word)
-  if number.to_int(1, 9) is some(whole) and F64(whole) == number { return whole }
-  fail @mistake("a member has 1 to 9 whole layers, not {word}")
+  if number.to_int(1, most_layers_possible) is some(whole) and F64(whole) == number { return whole }
+  fail @mistake("a member has 1 to {most_layers_possible} whole layers, not {word}")
 }
 
 fn Reader.mistake(self, message: Str) -> Mistake { Mistake { line: @line, message } }

@@ -75,8 +75,10 @@ pub fn Stage.new(frame: Frame) -> Stage {
   Stage { joints, label_sides, mounts, buckets, floor, stick_width }
 }
 
+// A member with typed strengths has no layers, and is drawn as wide as one.
 pub fn Stage.width_of(self, member: Member) -> F64 {
-  @stick_width + F64(member.layers() - 1) * max(@stick_width / 2.0, 1.0)
+  stack = member.stack else return @stick_width
+  @stick_width + F64(stack.layers - 1) * max(@stick_width / 2.0, 1.0)
 }
 
 // A support is on a wall if it's a slider or is in line with another above or below it, on the

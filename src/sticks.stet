@@ -2,9 +2,10 @@
 import ./frame { Amount, Frame, Member }
 import ./tie { exceeds }
 
-pub const max_layers = 9
+// No member can have more. A student's own limit, from the option, is always called `max_layers`.
+pub const most_layers_possible = 9
 
-pub type Layers = Int where 1 <= it <= max_layers, "must be from 1 to 9"
+pub type Layers = Int where 1 <= it <= most_layers_possible, "must be from 1 to 9"
 
 // `buckle` is the push that buckles a whole stick.
 pub data Stick { length: Amount, pull: Amount, push: Amount, buckle: Amount }

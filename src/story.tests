@@ -89,7 +89,9 @@ fn cells_of(line: Str) -> List<Text> {
 // The members that the list leaves whole after this many breaks, in the order that they're drawn.
 fn Showing.left_after(self, count: Size) -> List<Size> {
   all: List<Size> = List.filled_by(@frame.members.size, m => m)
-  all.filter(m => not @broken[..count].has(m)).sorted_by(m => -@frame.members[m].layers())
+  all
+    .filter(m => not @broken[..count].has(m))
+    .sorted_by(m => -(@frame.members[m].stack?.layers else 1))
 }
 
 fn Showing.joints_where(self, is_wanted: fn(Joint) -> Bool) -> List<Size> {

@@ -79,7 +79,7 @@ fn joint_bodies(stage: Stage, supports: [Support]) -> List<Body> {
     at = stage.joints[index]
 
     // A roller takes its wheel down with it.
-    depth = if support is :roller { support_height } else { stage.stick_width }
+    depth = if support is :roller { support_height } else { stage.plain_width }
     bodies.push(Body { at, before: at - speed / steps_per_second, lightness, depth })
   }
 

@@ -72,7 +72,7 @@ fn Picture.draw(self) -> Html {
     <title>{@frame.title}</title>
     <rect width="{width}" height="{height}" fill="#111722"/>
     {scenery.backdrop(@frame, @stage)}{@header()}{@buckets()}
-    <g fill="none" stroke-width="{pixels(@stage.stick_width)}" stroke-linecap="round">
+    <g fill="none" stroke-width="{pixels(@stage.plain_width)}" stroke-linecap="round">
     {@stubs()}{@members()}</g>
     {@joints()}{@badges()}{@failure_list(list_top)}
     <text x="{margin}" y="{verdict_y}" font-size="{size_for([verdict], full_room, 15.0)}" font-weight="bold">{verdict}</text>
@@ -148,7 +148,7 @@ fn Picture.members(self) -> List<Html> {
 // Draws a member, or its halves, as wide as its layers make it.
 fn Picture.widened(self, member: Member, take drawn: Html) -> Html {
   stroke_width = @stage.width_of(member)
-  if stroke_width == @stage.stick_width { return drawn }
+  if stroke_width == @stage.plain_width { return drawn }
   "<g stroke-width='{pixels(stroke_width)}'>{drawn}</g>\n"
 }
 
@@ -181,7 +181,7 @@ fn Picture.stubs(self) -> List<Html> {
     var halves = List<Html>()
     for (root, other) in [(member.from, member.to), (member.to, member.from)] {
       roots = @shots.map(shot => shot.joints[root])
-      ends = stub.dangle(roots, @shots[snap].joints[other], snap, @stage.floor - @stage.stick_width)
+      ends = stub.dangle(roots, @shots[snap].joints[other], snap, @stage.floor - @stage.plain_width)
       halves.push("<path d='{line(ends[0].0, ends[0].1)}'>{tracks.line(ends)}</path>")
     }
 
@@ -223,14 +223,14 @@ fn Picture.joint(self, index: Size) -> Html {
     parts.push("<circle cx='{hub.x}' cy='{hub.y}' r='{support_height / 2.0}' fill='#7f8da3'/>")
   }
 
-  radius = pixels(@stage.stick_width * 0.7)
+  radius = pixels(@stage.plain_width * 0.7)
   parts.push(
     "<circle r='{radius}' fill='#111722' stroke='#dfe5ee' stroke-width='{pixels(radius / 3.0)}'/>"
   )
 
   // In a crowded frame, names would hide the members. They ignore the pointer, or the blank box
   // around each would block it.
-  if @stage.stick_width >= 3.5 {
+  if not @stage.is_crowded {
     label = @stage.label_sides[index] * 20.0 + vec2(0.0, 4.5)
     parts.push(
       "<text x='{pixels(label.x)}' y='{pixels(label.y)}' text-anchor='middle' font-size='13' stroke='#1b2433' stroke-width='3' paint-order='stroke' pointer-events='none'>{joint.name}</text>"
@@ -284,7 +284,7 @@ fn Picture.badge(self, index: Size) -> Html {
   member = @frame.members[@breaks[index].member]
   joints = @shots[@poster].joints
   at = joints[member.from].mix(joints[member.to], 0.32)
-  scale = (@stage.stick_width / 6.0).clamp(0.6, 1.0).round_to(2)
+  scale = (@stage.plain_width / 6.0).clamp(0.6, 1.0).round_to(2)
   """
     <g transform="translate({pair(at)}) scale({scale})">{@shown_after(index + 1)}<circle r="11" fill="#f2c14e"/><text y="4.5" text-anchor="middle" font-size="13" font-weight="bold" fill="#111722" pointer-events="none">{index + 1}</text></g>
 

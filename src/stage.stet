@@ -16,6 +16,9 @@ const room_above = 56.0
 const room_below = 220.0
 const block_half_width = 22.0
 
+// A frame is crowded if its members are so short that they'd be narrower than this.
+const least_roomy_width = 3.5
+
 pub data Block { low: Point, high: Point }
 
 pub fn Block.has(self, at: Point) -> Bool { @low.x < at.x < @high.x and @low.y < at.y < @high.y }
@@ -34,13 +37,15 @@ pub fn Block.continued(self) -> Block {
 pub data Mount { joint: Size, toward: Point, block: Block }
 pub data Bucket { joint: Size, height: F64 }
 
+// `plain_width` is the width of a member that has one layer, or typed strengths.
 pub data Stage {
   joints: List<Point>,
   label_sides: List<Point>,
   mounts: List<Mount>,
   buckets: List<Bucket>,
   floor: F64,
-  stick_width: F64,
+  plain_width: F64,
+  is_crowded: Bool,
 }
 
 pub fn Stage.new(frame: Frame) -> Stage {
@@ -70,15 +75,17 @@ pub fn Stage.new(frame: Frame) -> Stage {
 
   // A single stick is drawn narrower, to leave room for nine layers.
   widest = if sticks.are_in(frame) { 5.0 } else { 8.0 }
-  stick_width = (usual_length * scale / 14.0).clamp(1.0, widest)
+  fitting_width = usual_length * scale / 14.0
+  plain_width = fitting_width.clamp(1.0, widest)
+  is_crowded = fitting_width < least_roomy_width
   label_sides = clearest_sides(frame, joints, mounts)
-  Stage { joints, label_sides, mounts, buckets, floor, stick_width }
+  Stage { joints, label_sides, mounts, buckets, floor, plain_width, is_crowded }
 }
 
 // A member with typed strengths has no layers, and is drawn as wide as one.
 pub fn Stage.width_of(self, member: Member) -> F64 {
-  stack = member.stack else return @stick_width
-  @stick_width + F64(stack.layers - 1) * max(@stick_width / 2.0, 1.0)
+  stack = member.stack else return @plain_width
+  @plain_width + F64(stack.layers - 1) * max(@plain_width / 2.0, 1.0)
 }
 
 // A support is on a wall if it's a slider or is in line with another above or below it, on the

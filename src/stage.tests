@@ -32,3 +32,8 @@ test "a joint's name goes on the side away from its members" {
   sides = Stage(samples.roof()).label_sides
   expect sides[0].x < -0.5 and sides[1].x > 0.5 and sides[2].y < -0.9
 }
+
+test "a bridge is crowded once its panels are too short for names" {
+  expect not Stage(samples.braced_bridge(16)).is_crowded
+  expect Stage(samples.braced_bridge(17)).is_crowded
+}

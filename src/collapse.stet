@@ -13,7 +13,7 @@ pub data Break { member: Size, load: F64, forces: List<F64>, sag: List<Point> }
 pub fn strain(member: Member, force: F64) -> F64 {
   claim identical(result, overload(member, force))
 
-  force.abs() / if force < 0.0 { member.push } else { member.pull }
+  force.abs() / member.strength_against(force)
 }
 
 // Returns the breaks in order. The frame falls after the last, or at once if there are none.

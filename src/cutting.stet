@@ -28,7 +28,7 @@ fn row(frame: Frame, first: Break, index: Size) -> List<Text> {
   member = frame.members[index]
   force = first.forces[index] * first.load
   shown = if exceeds(least_force, first.forces[index].abs()) { 0.0 } else { force }
-  (sign, strength) = if shown < 0.0 { ("-", member.push) } else { ("", member.pull) }
+  sign = if shown < 0.0 { "-" } else { "" }
   (layers, count) = if member.stack is some(stack) {
     ("{stack.layers}", "{stack.sticks()}")
   } else {
@@ -40,7 +40,7 @@ fn row(frame: Frame, first: Break, index: Size) -> List<Text> {
     layers,
     count,
     "{sign}{report.amount(frame, shown.abs())}",
-    report.amount(frame, strength),
+    report.amount(frame, member.strength_against(shown)),
     percentage(collapse.strain(member, force)),
   ]
 }

@@ -48,7 +48,7 @@ pub fn shoot(frame: Frame, stage: Stage, breaks: [Break]) -> Film {
 
   var shots = loading_shots(frame, stage, breaks)
   joints = shots.last()?.joints else stage.joints
-  load = breaks.last()?.load else 0.0
+  load = collapse.falling_load(breaks)
 
   // A frame that never stands is held still for a moment, so that its shape can be seen.
   strains = List.filled(frame.members.size, 0.0)

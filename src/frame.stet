@@ -30,6 +30,11 @@ pub data Member {
   stack: Stack? = none,
 }
 
+// The strength that opposes this force, which is negative for a push.
+pub fn Member.strength_against(self, force: F64) -> Amount {
+  if force < 0.0 { @push } else { @pull }
+}
+
 // No two members of sticks have the same two joints, in either order.
 pub spec fn has_no_repeats(members: [Member]) -> Bool {
   every later in 0..members.size {

@@ -2,7 +2,7 @@
 import printf
 import unicode
 import ./collapse { Break }
-import ./frame { Frame }
+import ./frame { Frame, Member }
 
 pub const headings: List<Text> = ["#", "Load", "Member", "Failure", "Force", "Strength"]
 
@@ -12,21 +12,23 @@ pub fn rows(frame: Frame, breaks: [Break]) -> List<List<Text>> {
     step = breaks[index]
     member = frame.members[step.member]
     force = step.forces[step.member] * step.load
-    (failure, strength) = if force < 0.0 {
-      (if member.stack?.buckles() == true { "buckled" } else { "crushed" }, member.push)
-    } else {
-      ("pulled apart", member.pull)
-    }
-
     [
       "{index + 1}",
       amount(frame, step.load),
       frame.name_of(member),
-      failure,
+      failure_of(member, force),
       amount(frame, force.abs()),
-      amount(frame, strength),
+      amount(frame, member.strength_against(force)),
     ]
   })
+}
+
+fn failure_of(member: Member, force: F64) -> Str {
+  if force < 0.0 {
+    if member.stack?.buckles() == true { "buckled" } else { "crushed" }
+  } else {
+    "pulled apart"
+  }
 }
 
 // One of `rows`, as a caption.

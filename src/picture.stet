@@ -8,7 +8,7 @@ import ./film { Film, Shot }
 import ./frame { Frame, Member, Point }
 import ./lettering { size_for, widest }
 import ./palette
-import ./report
+import ./report { Column, Row }
 import ./scenery { line, pair, pixels }
 import ./stage { Stage, support_height, width }
 import ./stub
@@ -22,15 +22,17 @@ const flash_shots = 6
 const full_room = width - 2.0 * margin
 const room_for_load = 360.0
 
-// Where each of the report's columns is, and how wide it may be.
-const columns = [
-  (52.0, "end", 48.0),
-  (190.0, "end", 130.0),
-  (230.0, "start", 260.0),
-  (500.0, "start", 130.0),
-  (780.0, "end", 140.0),
-  (928.0, "end", 140.0),
-]
+// `x` is the edge that a column's cells line up on, and `room` is how wide they may be.
+data Place { x: F64, room: F64 }
+
+table place_of(column: Column) -> Place {
+  :number   => Place { x: 52.0, room: 48.0 }
+  :load     => Place { x: 190.0, room: 130.0 }
+  :member   => Place { x: 230.0, room: 260.0 }
+  :failure  => Place { x: 500.0, room: 130.0 }
+  :force    => Place { x: 780.0, room: 140.0 }
+  :strength => Place { x: 928.0, room: 140.0 }
+}
 
 // `poster` is the shot that the still picture shows.
 type Picture {
@@ -98,7 +100,7 @@ fn Picture.header(self) -> Html {
     } else if shot.broken == 0 {
       "Every member holds."
     } else {
-      report.sentence(rows[shot.broken - 1])
+      rows[shot.broken - 1].sentence()
     }
   })
 
@@ -294,22 +296,21 @@ fn Picture.badge(self, index: Size) -> Html {
 fn Picture.failure_list(self, top: F64) -> List<Html> {
   if @breaks.is_empty() { return [] }
   var lines: List<Html> = ["<g fill='#8b98ad'>{list_row(report.headings, top)}</g>\n"]
-  for index, cells in report.rows(@frame, @breaks) {
+  for index, row in report.rows(@frame, @breaks) {
     lit = tracks.lit(@shot_after(index + 1), @shots.size)
-    lines.push("<g>{lit}{list_row(cells, top + row_height * F64(index + 1))}</g>\n")
+    lines.push("<g>{lit}{list_row(row, top + row_height * F64(index + 1))}</g>\n")
   }
 
   lines
 }
 
-fn list_row(cells: [Text], y: F64) -> List<Html> {
-  var parts = List<Html>()
-  for index, (x, anchor, room) in columns {
-    size = size_for([cells[index]], room, 15.0)
-    parts.push(
-      "<text x='{x}' y='{pixels(y)}' font-size='{size}' text-anchor='{anchor}'>{cells[index]}</text>"
-    )
-  }
+fn list_row(row: Row, y: F64) -> List<Html> {
+  Column.all.map(column => list_cell(row.cell(column), column, y))
+}
 
-  parts
+fn list_cell(cell: Str, column: Column, y: F64) -> Html {
+  Place { x, room } = place_of(column)
+  anchor = if column.align is :left { "start" } else { "end" }
+  size = size_for([cell], room, 15.0)
+  "<text x='{x}' y='{pixels(y)}' font-size='{size}' text-anchor='{anchor}'>{cell}</text>"
 }

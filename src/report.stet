@@ -4,22 +4,57 @@ import unicode
 import ./collapse { Break }
 import ./frame { Frame, Member }
 
-pub const headings: List<Text> = ["#", "Load", "Member", "Failure", "Force", "Strength"]
+// The list's columns, from left to right.
+pub table Column | align: unicode.Align {
+  number         | :right
+  load           | :right
+  member         | :left
+  failure        | :left
+  force          | :right
+  strength       | :right
+}
 
-// One row for each break, with a cell for each heading.
-pub fn rows(frame: Frame, breaks: [Break]) -> List<List<Text>> {
+pub data Row { number: Text, load: Text, member: Text, failure: Text, force: Text, strength: Text }
+
+pub const headings = Row {
+  number: "#",
+  load: "Load",
+  member: "Member",
+  failure: "Failure",
+  force: "Force",
+  strength: "Strength",
+}
+
+pub fn Row.cell(self, column: Column) -> Str {
+  match column {
+    :number => @number
+    :load => @load
+    :member => @member
+    :failure => @failure
+    :force => @force
+    :strength => @strength
+  }
+}
+
+fn Row.cells(self) -> List<Text> { Column.all.map(column => "{@cell(column)}") }
+
+// The row as a caption.
+pub fn Row.sentence(self) -> Text { "{@member} was {@failure} at {@load}." }
+
+// One row for each break.
+pub fn rows(frame: Frame, breaks: [Break]) -> List<Row> {
   List.filled_by(breaks.size, index => {
     step = breaks[index]
     member = frame.members[step.member]
     force = step.forces[step.member] * step.load
-    [
-      "{index + 1}",
-      amount(frame, step.load),
-      frame.name_of(member),
-      failure_of(member, force),
-      amount(frame, force.abs()),
-      amount(frame, member.strength_against(force)),
-    ]
+    Row {
+      number: "{index + 1}",
+      load: amount(frame, step.load),
+      member: frame.name_of(member),
+      failure: failure_of(member, force),
+      force: amount(frame, force.abs()),
+      strength: amount(frame, member.strength_against(force)),
+    }
   })
 }
 
@@ -31,9 +66,6 @@ fn failure_of(member: Member, force: F64) -> Str {
   }
 }
 
-// One of `rows`, as a caption.
-pub fn sentence(row: [Text]) -> Text { "{row[2]} was {row[3]} at {row[1]}." }
-
 pub fn verdict(frame: Frame, breaks: [Break]) -> Text {
   last = breaks.last() else return "The frame can move freely from the start, so it holds no load."
   "The frame falls at {amount(frame, last.load)}, after {breaks.size.with_noun("failure", "failures")}."
@@ -42,8 +74,8 @@ pub fn verdict(frame: Frame, breaks: [Break]) -> Text {
 pub fn text(frame: Frame, breaks: [Break]) -> Text {
   var page = "{printf.replace_control_chars(frame.title)}\n\n"
   if not breaks.is_empty() {
-    cells = [headings] + rows(frame, breaks)
-    page += unicode.format_table(cells, [:right, :right, :left, :left, :right, :right]) + "\n"
+    cells = [headings.cells()] + rows(frame, breaks).map(row => row.cells())
+    page += unicode.format_table(cells, Column.all.map(column => column.align)) + "\n"
   }
 
   "{page}{printf.replace_control_chars(verdict(frame, breaks))}\n"

@@ -20,7 +20,7 @@ test "lists the failures in order, with the force that each member had" {
 
 test "a member that's pushed is crushed" {
   roof = samples.roof()
-  expect rows(roof, collapse.load_until_it_drops(roof))
+  expect rows(roof, collapse.load_until_it_drops(roof)).map(row => row.cells())
     == [["1", "24 N", "C-B", "crushed", "20 N", "20 N"]]
 }
 
@@ -31,7 +31,7 @@ test "a member of sticks buckles only if it's pushed, and that takes less than c
     stick {stick}; joint A 0 0; joint B 8 0; joint C 4 3; support A pin; support B roller; load C
     member A B; member A C; member C B
     """)
-  expect rows(roof, collapse.load_until_it_drops(roof)).map(row => row[3]) == [failure]
+  expect rows(roof, collapse.load_until_it_drops(roof)).map(row => row.failure) == [failure]
 }
 
 test "a member that breaks at its strength shows a force that's the same" {
@@ -39,7 +39,7 @@ test "a member that breaks at its strength shows a force that's the same" {
     joint A 0 0; joint B 8 0; joint C 4 11; support A pin; support B roller; load C
     member A B 1e5 1e5; member A C 1 1000.5; member B C 1 1e5
     """)
-  expect rows(roof, collapse.load_until_it_drops(roof))
+  expect rows(roof, collapse.load_until_it_drops(roof)).map(row => row.cells())
     == [["1", "1881 N", "A-C", "crushed", "1001 N", "1001 N"]]
 }
 
@@ -55,7 +55,7 @@ test "each row gives its break's load, and the model's force" (seed: u64) {
   listed = rows(whole, breaks)
   expect listed.size == breaks.size
   for at, step in breaks {
-    [number, load, name, failure, force, strength] = listed[at] else panic("a row has six cells")
+    Row { number, load, member: name, failure, force, strength } = listed[at]
     member = whole.members[step.member]
     answer = model.solve(whole, breaks[..at].map(earlier => earlier.member))
     pull = (answer.forces else panic("it stands until the last break"))[step.member] * step.load
@@ -77,9 +77,9 @@ test "no force is shown under its strength, or over it if the load rose" (seed: 
 
   var before = "0 N"
   for row in rows(whole, collapse.load_until_it_drops(whole)) {
-    expect newtons(row[4]) >= newtons(row[5])
-    if row[1] != before { expect row[4] == row[5] }
-    before = row[1]
+    expect newtons(row.force) >= newtons(row.strength)
+    if row.load != before { expect row.force == row.strength }
+    before = row.load
   }
 }
 

@@ -4,19 +4,19 @@ import ./collapse { Break }
 import ./ending { Ending, Outcome }
 import ./fall { Fall }
 import ./frame { Frame, Point }
-import ./measures { shots_per_second }
+import ./pace { Pace }
 import ./stage { Stage }
-
-// In seconds. The load takes `rising_time` to go from nothing to the last break, and waits before
-// and after each rise. The waits get shorter if there are many breaks.
-const rising_time = 5.0
-const longest_wait = 0.5
-const all_waits = 16.0
 
 const held_shots = 25
 
 // Real sag is too small to see, so it's scaled until the largest is this many pixels.
 const largest_sag = 16.0
+
+// Before the fall, each joint follows its sag on a spring, so that the frame shudders after a
+// break. In each shot it keeps the first share of its speed, which makes the shudder die away, and
+// gains the second share of its distance from where the sag puts it.
+const speed_kept = 0.7
+const spring_pull = 0.9
 
 // In the fall, the sag fades away as the frame moves this many pixels.
 const sag_fades_over = 64.0
@@ -92,58 +92,57 @@ fn loading_shots(frame: Frame, stage: Stage, breaks: [Break]) -> List<Shot> {
   claim follows(result, breaks)
   claim if breaks.is_empty() { result.is_empty() } else { is_due(result, breaks, breaks.size) }
 
-  last = breaks.last() else return []
-  wait = min(longest_wait, all_waits / F64(2 * breaks.size))
-  sag_scale =
-    largest_sag / (breaks.map(step => deepest_sag(step)).max() else panic("there's a break"))
-  var shots = List<Shot>(), start = 0.0, start_load = 0.0
-  var joints = copy stage.joints, speeds = List.filled(stage.joints.size, vec2(0.0, 0.0))
+  deepest = breaks.map(step => deepest_sag(step)).max() else return []
+  sag_scale = largest_sag / deepest
+  var shots = List<Shot>(), pace = Pace(breaks), springs = Springs(stage.joints)
   for broken, step in breaks {
     invariant if broken == 0 {
       shots.is_empty()
     } else {
-      is_due(shots, breaks, broken) and start_load == breaks[broken - 1].load
+      is_due(shots, breaks, broken) and pace.load == breaks[broken - 1].load
     }
 
-    rise = rising_time * (step.load - start_load) / last.load
-    end = start + wait + rise + wait
-
-    // However short the waits are, there's a shot at the last break's load, and one at this one's.
-    var load = start_load
-    loop {
+    loads = pace.rise_to(step.load)
+    for taken, load in loads {
       invariant follows(shots, breaks)
-      invariant (shots.is_empty() and broken == 0)
-        or (shots.size > 0 and shots[shots.size - 1].broken == broken)
-        or (is_due(shots, breaks, broken) and load == breaks[broken - 1].load)
-
-      // Each joint follows its sag on a spring, so that the frame shudders after a break.
-      for index, sag in step.sag {
-        goal = stage.joints[index] + vec2(sag.x, -sag.y) * (load * sag_scale)
-        speeds[index] = speeds[index] * 0.7 + (goal - joints[index]) * 0.9
-        joints[index] += speeds[index]
-      }
-
-      strains = signed_strains(frame, step, load)
-      shots.push(Shot { load, broken, strains, joints, buckets: stage.hanging_buckets(joints) })
-
-      now = F64(shots.size) / shots_per_second
-      if now >= end and load == step.load { break }
-      risen = now - start - wait
-      load = if risen >= rise {
-        step.load
-      } else if risen <= 0.0 {
-        start_load
+      invariant if taken > 0 {
+        shots.last() is some(last)
+          and last.broken == broken
+          and identical(last.load, loads[taken - 1])
+      } else if broken > 0 {
+        is_due(shots, breaks, broken)
       } else {
-        start_load + (step.load - start_load) * (risen / rise)
+        shots.is_empty()
       }
-    }
 
-    // If those shots ran over, the next rise still gets its time.
-    start = max(end, F64(shots.size - 1) / shots_per_second)
-    start_load = step.load
+      springs.follow(stage.joints, step.sag, load * sag_scale)
+      shots.push(Shot {
+        load,
+        broken,
+        strains: signed_strains(frame, step, load),
+        joints: springs.joints,
+        buckets: stage.hanging_buckets(springs.joints),
+      })
+    }
   }
 
   shots
+}
+
+// Where the joints are shown, and their speeds in pixels a shot.
+data Springs { joints: List<Point>, speeds: List<Point> }
+
+fn Springs.new(places: [Point]) -> Springs {
+  Springs { joints: places, speeds: List.filled(places.size, vec2(0.0, 0.0)) }
+}
+
+// Moves each joint, for one shot, toward its place plus `scale` times its sag. A sag's y runs up.
+fn Springs.follow(edit self, places: [Point], sags: [Point], scale: F64) {
+  for index, sag in sags {
+    goal = places[index] + vec2(sag.x, -sag.y) * scale
+    @speeds[index] = @speeds[index] * speed_kept + (goal - @joints[index]) * spring_pull
+    @joints[index] += @speeds[index]
+  }
 }
 
 fn deepest_sag(step: Break) -> F64 {

@@ -1,3 +1,4 @@
+import ./measures { shots_per_second }
 import ./samples { frame_of }
 
 fn check_film_of(whole: Frame) {

@@ -1,4 +1,4 @@
-// Decides how the picture ends. Sticks that can't stretch may hold up a frame that the list says
+// Decides how the picture ends. Sticks that barely stretch may hold up a frame that the list says
 // falls, as a straight chord between two pins does. Then a pin tears out, if that brings it down.
 import ./fall { Fall }
 import ./frame { Frame, Point }
